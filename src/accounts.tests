@@ -1,0 +1,21 @@
+import keys
+import server/scenarios { anonymous }
+import ./scene { add_person, admin, with_server }
+
+with scenarios
+with Keys, keys.KeyChecks = scene.server_keys()
+
+test "only admins add accounts and hand out tokens, and a new token ends the last one" {
+  with_server(() => {
+    (ida, ann) = (add_person("ida", "instructor"), add_person("ann", "trainee"))
+    expect ida.client.get("/accounts").text_at("items.2.name") == "ann"
+    expect ann.client.get("/accounts").status() == 403
+    expect anonymous().get("/accounts").status() == 401
+    expect ida.client.post("/accounts", `{"name":"bo","role":"admin"}`).status() == 403
+    expect ida.client.post("/accounts/{ann.id}/token", "").status() == 403
+    expect admin().post("/accounts", `{"name":" ","role":"trainee"}`).status() == 400
+    expect admin().post("/accounts/99/token", "").status() == 404
+    expect admin().post("/accounts/{ida.id}/token", "").status() == 201
+    expect ida.client.get("/accounts").status() == 401
+  })
+}

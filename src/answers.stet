@@ -1,0 +1,109 @@
+// Decides whether two answers are the same apart from case and punctuation. This one test marks a
+// trainee's answer, and decides whether an edited card keeps its history.
+import unicode
+
+// What stands between a character that counts and the one before it.
+type Gap = nothing | punctuation | space
+
+data Sign { gap: Gap, char: Char }
+
+pub fn are_same(a: Str, b: Str) -> Bool {
+  claim if a == b { result }
+
+  // No change to a letter or a digit is ever overlooked.
+  claim if result { spelling(folded(a)) == spelling(folded(b)) }
+
+  (left, right) = (signs(folded(a)), signs(folded(b)))
+  if left.map(sign => sign.char) != right.map(sign => sign.char) { return false }
+  for at, sign in left {
+    if not can_swap(sign.gap, right[at].gap) { return false }
+  }
+
+  true
+}
+
+// An answer of punctuation alone would be the same as an empty one.
+pub fn has_content(answer: Str) -> Bool { not signs(folded(answer)).is_empty() }
+
+// "take-off" is both "takeoff" and "take off", but "a part" isn't "apart".
+fn can_swap(a: Gap, b: Gap) -> Bool { a == b or a == :punctuation or b == :punctuation }
+
+fn folded(text: Str) -> List<Char> { unicode.name_key(text).char_list() }
+
+spec fn spelling(chars: [Char]) -> [Char] { chars.filter(char => is_letter_or_digit(char)) }
+
+fn is_letter_or_digit(char: Char) -> Bool { unicode.is_letter(char) or unicode.is_digit(char) }
+
+// Returns the characters that count. Whatever comes before the first is ignored.
+fn signs(chars: [Char]) -> List<Sign> {
+  claim spelling(result.map(sign => sign.char)) == spelling(chars)
+
+  var found = List<Sign>(), gap = Gap.nothing
+  for at, char in chars {
+    invariant spelling(found.map(sign => sign.char)) == spelling(chars[..at])
+
+    if counts(chars, at) {
+      found.push(Sign {
+        gap: if found.is_empty() { :nothing } else { gap },
+        char: if is_dash(char) { '-' } else { char },
+      })
+
+      gap = :nothing
+    } else if char.is_space() {
+      gap = :space
+    } else if gap == :nothing {
+      gap = :punctuation
+    }
+  }
+
+  found
+}
+
+fn counts(chars: [Char], at: Int) -> Bool {
+  char = chars[at]
+  if is_letter_or_digit(char) { return true }
+  if is_punctuation(char) { is_part_of_number(chars, at) } else { not char.is_space() }
+}
+
+pub fn is_punctuation(char: Char) -> Bool {
+  // Unicode calls these punctuation, but they stand for words.
+  if char is '%' | '&' | '#' | '@' { return false }
+
+  // Unicode calls these symbols, but people type them for apostrophes.
+  if char is '`' | '´' { return true }
+  unicode.category(char).label.starts_with("P")
+}
+
+fn is_dash(char: Char) -> Bool {
+  not is_letter_or_digit(char) and unicode.category(char) == :dash_punctuation
+}
+
+// 118.5 isn't 11.85, 1/2 isn't 12 and -5 isn't 5. But 1,000 is 1000, and FL-350 is FL350.
+fn is_part_of_number(chars: [Char], at: Int) -> Bool {
+  mark = chars[at]
+  if is_digit_at(chars, at - 1) {
+    return is_digit_at(chars, at + 1) and not is_thousands_comma(chars, at)
+  }
+
+  // A hyphen after a word isn't a minus sign, and the end of "..." isn't a decimal point.
+  if chars.get(at - 1) is some(before) and (unicode.is_letter(before) or before == mark) {
+    return false
+  }
+
+  is_point_at(chars, at)
+    or (is_dash(mark) and (is_digit_at(chars, at + 1) or is_point_at(chars, at + 1)))
+}
+
+fn is_digit_at(chars: [Char], at: Int) -> Bool {
+  chars.get(at) is some(char) and unicode.is_digit(char)
+}
+
+fn is_point_at(chars: [Char], at: Int) -> Bool {
+  chars.get(at) == some('.') and is_digit_at(chars, at + 1)
+}
+
+fn is_thousands_comma(chars: [Char], at: Int) -> Bool {
+  chars[at] == ','
+    and [1, 2, 3].all(ahead => is_digit_at(chars, at + ahead))
+    and not is_digit_at(chars, at + 4)
+}

@@ -1,0 +1,72 @@
+test "case and punctuation are ignored" {
+  (a, b) = each(
+    ("Hold short.", "hold short"),
+    ("Roger, wilco!", "ROGER WILCO"),
+    ("Roger,wilco", "Roger, wilco"),
+    ("take-off", "takeoff"),
+    ("take-off", "take off"),
+    ("pilot’s discretion", "pilot's discretion"),
+    ("pilot`s", "pilots"),
+    ("  “Say   again” — over ", "say again over"),
+    ("DÉGAGÉ", "de\u{301}gage\u{301}"),
+    ("Climb to 1,000.", "climb to 1000"),
+    ("FL-350", "fl350"),
+    ("wait...5", "wait 5"),
+    ("runway - 27", "runway 27"),
+    ("2–3 miles", "2-3 miles"),
+  )
+  expect are_same(a, b) and are_same(b, a)
+}
+
+test "any other change makes another answer" {
+  (a, b) = each(
+    ("turn left", "turn right"),
+    ("hold", "hold short"),
+    ("left turn", "turn left"),
+    ("a part", "apart"),
+    ("dégagé", "degage"),
+    ("118.5", "11.85"),
+    ("118.5", "1185"),
+    ("1,5", "15"),
+    ("1,0000", "10000"),
+    ("1/2 mile", "12 mile"),
+    ("2-3 miles", "23 miles"),
+    ("1 2", "12"),
+    ("temperature -5", "temperature 5"),
+    (".5", "5"),
+    ("-.5", ".5"),
+    ("50%", "50"),
+    ("+RA", "RA"),
+    ("roger", ""),
+  )
+  expect not are_same(a, b) and not are_same(b, a)
+}
+
+expect has_content("5") and not has_content("") and not has_content(" ?! ")
+
+type Word = hold | short | runway | left
+type Mark = bare | comma | stop | quoted | shouted
+
+test "two sentences are the same just if their words are" (
+  a: List<(Word, Mark)>,
+  b: List<(Word, Mark)>,
+) {
+  expect are_same(sentence(a), a.map(pair => pair.0.name).join(" "))
+  expect are_same(sentence(a), sentence(b)) == (a.map(pair => pair.0) == b.map(pair => pair.0))
+}
+
+fn sentence(words: [(Word, Mark)]) -> Text {
+  words
+    .map(((word, mark)) => match mark {
+      :bare => "{word.name}"
+      :comma => "{word.name},"
+      :stop => "{word.name}..."
+      :quoted => "«{word.name}»"
+      :shouted => "{word.name.upper_ascii()}!"
+    })
+    .join(" ")
+}
+
+test "the order of two answers doesn't matter" (a: Text, b: Text) {
+  expect are_same(a, b) == are_same(b, a)
+}

@@ -1,0 +1,55 @@
+// The cards that a phrase's wording produces.
+import json { Json }
+import sql { Row }
+import unicode
+import ./answers
+
+pub type Line = Text
+  where it.char_count() <= 300 and answers.has_content(it),
+    "must have 1 to 300 characters, and more than punctuation"
+
+pub data Wording is Json, Row {
+  text: Line,
+  context: Line? = none,  // Shown with each card, to tell apart phrases that have the same text.
+  meaning: Line,
+  missing_word: Line? = none,
+  reply: Line? = none,
+}
+
+pub type Kind = meaning | missing_word | reply
+pub Kind is Json
+pub Kind is Row
+
+pub data Card is Json, Row { kind: Kind, prompt: Text, answer: Text }
+
+pub data WordNotInText {}
+
+const blank: Str = "____"
+
+// A phrase always has a card for its meaning. It has the others if its wording gives their answers.
+pub fn produced_by(wording: Wording) -> List<Card> {
+  var cards: List<Card> = [Card { kind: :meaning, prompt: wording.text, answer: wording.meaning }]
+  if wording.missing_word is some(word) {
+    cards.push(Card { kind: :missing_word, prompt: blank_out(wording.text, word), answer: word })
+  }
+
+  if wording.reply is some(reply) {
+    cards.push(Card { kind: :reply, prompt: wording.text, answer: reply })
+  }
+
+  cards
+}
+
+// Every use of the word is blanked, or one would give another away.
+fn blank_out(text: Str, missing_word: Str) -> Text {
+  words = unicode.words(text)
+  if not words.any(word => answers.are_same(word, missing_word)) { fail WordNotInText {} }
+  words
+    .map(word => {
+      if not answers.are_same(word, missing_word) { return "{word}" }
+      (opening, _) = unicode.split_prefix_where(word, answers.is_punctuation)
+      (_, closing) = unicode.split_suffix_where(word, answers.is_punctuation)
+      "{opening}{blank}{closing}"
+    })
+    .join(" ")
+}

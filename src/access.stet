@@ -6,6 +6,7 @@ import keys
 import sql { Everyone, Row, Rows, Writable }
 import server/auth
 import server/http
+import server/row_ids
 import server/tables
 import server/verbs
 
@@ -54,3 +55,29 @@ Accounts is tables.Shared {
 
 pub fn accounts(_: Instructor) -> Rows<Accounts> { Accounts.rows().read_only() }
 pub fn accounts_to_change(_: Admin) -> Writable<Accounts, Everyone> { Accounts.rows() }
+
+// ## What's taught
+// All instructors share it.
+
+pub type Phrases {}
+Phrases is tables.Shared { name = "phrase" }
+
+pub Phrases is row_ids.Table {
+  Key = Int
+  fn column() -> row_ids.Column { Phrases.whole().ids_in("id") }
+}
+
+pub type Cards {}
+
+Cards is tables.Shared {
+  name = "card"
+  fixed = ["phrase_id", "kind"]
+}
+
+pub Cards is row_ids.Table {
+  Key = Int
+  fn column() -> row_ids.Column { Cards.whole().ids_in("id") }
+}
+
+pub fn phrases(_: Instructor) -> Writable<Phrases, Everyone> { Phrases.rows() }
+pub fn cards(_: Instructor) -> Writable<Cards, Everyone> { Cards.rows() }

@@ -22,5 +22,24 @@ pub Migrations is db.Schema {
         insert into account (name, role) values ('admin', 'admin')
         """,
     ),
+    db.step(
+      "create_phrase_and_card",
+      """
+        create table phrase (
+          id bigserial primary key,
+          text text not null,
+          context text,
+          meaning text not null,
+          missing_word text,
+          reply text);
+        create table card (
+          id bigserial primary key,
+          phrase_id bigint not null references phrase,
+          kind text not null check (kind in ('meaning', 'missing_word', 'reply')),
+          prompt text not null,
+          answer text not null);
+        create unique index one_card_of_each_kind on card (phrase_id, kind)
+        """,
+    ),
   ]
 }

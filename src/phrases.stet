@@ -1,0 +1,99 @@
+// Phrase records and their cards, as they're stored and shown to instructors.
+import error
+import format { Flat }
+import json { Json }
+import sql { Row }
+import server/db { Page, Tx }
+import server/http { Created }
+import server/row
+import server/row_ids { Id }
+import server/verbs { Verbs }
+import ./access { Cards, Instructor, Phrases }
+import ./cards { Card, Kind, Wording }
+import ./inputs { Paging }
+
+pub fn add_routes(edit router: http.Router<Text>) {
+  router.query("GET /phrases", list_phrases)
+  router.query("GET /phrases/:id", show)
+  router.change("POST /phrases", add_phrase)
+}
+
+pub data Phrase is Row { id: Id<Phrases>, wording: Wording }
+
+pub data StoredCard is Json, Row {
+  id: Id<Cards>,
+  phrase_id: Int,
+  kind: Kind,
+  prompt: Text,
+  answer: Text,
+}
+
+pub data PhraseView is Json { id: Id<Phrases>, wording: Flat<Wording>, cards: List<StoredCard> }
+
+pub fn cards_for(wording: Wording) -> List<Card> {
+  cards.produced_by(wording) catch _ {
+    fail error.bad_request("missing_word has to be one word of the text", code: "word_not_in_text")
+  }
+}
+
+pub fn insert(instructor: Instructor, edit tx: Tx, wording: Wording) -> Int {
+  row.required(tx.execute_one<Int>("""
+    insert into {access.phrases(instructor)} (text, context, meaning, missing_word, reply)
+    values ({wording.text}, {wording.context}, {wording.meaning}, {wording.missing_word},
+      {wording.reply})
+    returning id
+    """))
+}
+
+pub fn insert_card(instructor: Instructor, edit tx: Tx, phrase_id: Int, card: Card) -> Int {
+  row.required(tx.execute_one<Int>("""
+    insert into {access.cards(instructor)} (phrase_id, kind, prompt, answer)
+    values ({phrase_id}, {card.kind}, {card.prompt}, {card.answer})
+    returning id
+    """))
+}
+
+pub fn current_cards(instructor: Instructor, edit tx: Tx, phrase_ids: [Int]) -> List<StoredCard> {
+  tx.all<StoredCard>("""
+    select * from {access.cards(instructor)} where phrase_id = any({phrase_ids})
+    order by phrase_id, kind
+    """)
+}
+
+fn views(instructor: Instructor, edit tx: Tx, found: [Phrase]) -> List<PhraseView> {
+  all_cards = current_cards(instructor, edit tx, found.map(phrase => phrase.id.value))
+  found.map(phrase => PhraseView {
+    id: phrase.id,
+    wording: Flat(phrase.wording),
+    cards: all_cards.filter(card => card.phrase_id == phrase.id.value),
+  })
+}
+
+pub fn show(instructor: Instructor, edit tx: Tx, id: Int) -> PhraseView {
+  phrase = error.found(tx.find<Phrase>(access.phrases(instructor), id))
+  views(instructor, edit tx, [phrase])[0]
+}
+
+data Filter is http.Query { search: Text? = none }
+
+fn list_phrases(
+  instructor: Instructor,
+  edit tx: Tx,
+  filter: Filter,
+  paging: Paging,
+) -> Page<PhraseView> {
+  var rows = access.phrases(instructor)
+  if filter.search is some(part) {
+    rows = rows.where("text ilike '%' || {db.escape_like(part)} || '%'")
+  }
+
+  page = tx.page<Phrase>(rows, "id", paging.page())
+  Page { items: views(instructor, edit tx, page.items), next: page.next }
+}
+
+fn add_phrase(instructor: Instructor, edit tx: Tx, wording: Wording) -> Created<PhraseView> {
+  new_cards = cards_for(wording)
+  id = insert(instructor, edit tx, wording)
+  for card in new_cards { _ = insert_card(instructor, edit tx, id, card) }
+  Created(show(instructor, edit tx, id))
+}

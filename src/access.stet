@@ -79,5 +79,18 @@ pub Cards is row_ids.Table {
   fn column() -> row_ids.Column { Cards.whole().ids_in("id") }
 }
 
+pub type Decks {}
+Decks is tables.Shared { name = "deck" }
+
+pub Decks is row_ids.Table {
+  Key = Int
+  fn column() -> row_ids.Column { Decks.whole().ids_in("id") }
+}
+
+pub type DeckPhrases {}
+DeckPhrases is tables.Shared { name = "deck_phrase" }
+
 pub fn phrases(_: Instructor) -> Writable<Phrases, Everyone> { Phrases.rows() }
 pub fn cards(_: Instructor) -> Writable<Cards, Everyone> { Cards.rows() }
+pub fn decks(_: Instructor) -> Writable<Decks, Everyone> { Decks.rows() }
+pub fn deck_phrases(_: Instructor) -> Writable<DeckPhrases, Everyone> { DeckPhrases.rows() }

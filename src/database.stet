@@ -41,5 +41,16 @@ pub Migrations is db.Schema {
         create unique index one_card_of_each_kind on card (phrase_id, kind)
         """,
     ),
+    db.step(
+      "create_deck",
+      """
+        create table deck (id bigserial primary key, name text not null);
+        create table deck_phrase (
+          deck_id bigint not null references deck,
+          phrase_id bigint not null references phrase,
+          primary key (deck_id, phrase_id));
+        create index decks_by_phrase on deck_phrase (phrase_id)
+        """,
+    ),
   ]
 }

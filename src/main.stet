@@ -12,11 +12,13 @@ import server/http
 import ./access { Role }
 import ./accounts
 import ./database
+import ./decks
 import ./phrases
 
 fn add_routes(edit router: http.Router<Text>) {
   accounts.add_routes(edit router)
   phrases.add_routes(edit router)
+  decks.add_routes(edit router)
   router.health("/healthz", () => true)
 }
 

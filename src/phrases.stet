@@ -28,12 +28,21 @@ pub data StoredCard is Json, Row {
   answer: Text,
 }
 
-pub data PhraseView is Json { id: Id<Phrases>, wording: Flat<Wording>, cards: List<StoredCard> }
+pub data PhraseView is Json {
+  id: Id<Phrases>,
+  wording: Flat<Wording>,
+  deck_ids: List<Int>,
+  cards: List<StoredCard>,
+}
 
 pub fn cards_for(wording: Wording) -> List<Card> {
   cards.produced_by(wording) catch _ {
     fail error.bad_request("missing_word has to be one word of the text", code: "word_not_in_text")
   }
+}
+
+pub fn find(instructor: Instructor, edit tx: Tx, id: Int) -> Phrase {
+  error.found(tx.find<Phrase>(access.phrases(instructor), id))
 }
 
 pub fn insert(instructor: Instructor, edit tx: Tx, wording: Wording) -> Int {
@@ -60,21 +69,31 @@ pub fn current_cards(instructor: Instructor, edit tx: Tx, phrase_ids: [Int]) -> 
     """)
 }
 
+data InDeck is Row { deck_id: Int, phrase_id: Int }
+
 fn views(instructor: Instructor, edit tx: Tx, found: [Phrase]) -> List<PhraseView> {
-  all_cards = current_cards(instructor, edit tx, found.map(phrase => phrase.id.value))
+  ids = found.map(phrase => phrase.id.value)
+  all_cards = current_cards(instructor, edit tx, ids)
+  places = tx.all<InDeck>(
+    "select * from {access.deck_phrases(instructor)} where phrase_id = any({ids}) order by deck_id"
+  )
+
   found.map(phrase => PhraseView {
     id: phrase.id,
     wording: Flat(phrase.wording),
+    deck_ids: places
+      .filter(place => place.phrase_id == phrase.id.value)
+      .map(place => place.deck_id),
     cards: all_cards.filter(card => card.phrase_id == phrase.id.value),
   })
 }
 
 pub fn show(instructor: Instructor, edit tx: Tx, id: Int) -> PhraseView {
-  phrase = error.found(tx.find<Phrase>(access.phrases(instructor), id))
+  phrase = find(instructor, edit tx, id)
   views(instructor, edit tx, [phrase])[0]
 }
 
-data Filter is http.Query { search: Text? = none }
+data Filter is http.Query { search: Text? = none, deck_id: Int? = none }
 
 fn list_phrases(
   instructor: Instructor,
@@ -85,6 +104,11 @@ fn list_phrases(
   var rows = access.phrases(instructor)
   if filter.search is some(part) {
     rows = rows.where("text ilike '%' || {db.escape_like(part)} || '%'")
+  }
+
+  if filter.deck_id is some(deck_id) {
+    places = access.deck_phrases(instructor).where("deck_id = {deck_id}")
+    rows = rows.where("id in (select deck_phrase.phrase_id from {places})")
   }
 
   page = tx.page<Phrase>(rows, "id", paging.page())

@@ -30,3 +30,12 @@ pub fn add_person(name: Str, role: Str) -> Person {
   id = admin().post("/accounts", body).int_at("id")
   Person { id, client: with_token(name, admin().post("/accounts/{id}/token", "").text_at("token")) }
 }
+
+pub fn new_deck(instructor: TestClient, phrase_ids: [Int]) -> Int {
+  id = instructor.post("/decks", `{"name":"A deck"}`).int_at("id")
+  for phrase_id in phrase_ids {
+    expect instructor.put("/decks/{id}/phrases/{phrase_id}", "").status() == 204
+  }
+
+  id
+}

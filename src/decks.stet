@@ -1,0 +1,57 @@
+// A deck is a set of phrases. One phrase may be in several decks, which then share its cards.
+import error
+import json { Json }
+import sql { Row }
+import server/db { Page, Tx }
+import server/http { Created }
+import server/row
+import server/row_ids { Id }
+import server/verbs { Verbs }
+import ./access { Decks, Instructor }
+import ./inputs { Name, Paging }
+import ./phrases
+
+pub fn add_routes(edit router: http.Router<Text>) {
+  router.read("GET /decks", list_decks)
+  router.change("POST /decks", add_deck)
+  router.change("PUT /decks/:id/phrases/:phrase_id", include_phrase)
+  router.change("DELETE /decks/:id/phrases/:phrase_id", remove_phrase)
+}
+
+pub data Deck is Json, Row { id: Id<Decks>, name: Text }
+
+pub fn find(instructor: Instructor, edit tx: Tx, id: Int) -> Deck {
+  error.found(tx.find<Deck>(access.decks(instructor), id))
+}
+
+fn list_decks(instructor: Instructor, paging: Paging) -> Page<Deck> {
+  db.page<Deck>(access.decks(instructor), "id", paging.page())
+}
+
+data NewDeck is Json { name: Name }
+
+fn add_deck(instructor: Instructor, edit tx: Tx, new: NewDeck) -> Created<Deck> {
+  Created(
+    row.required(
+      tx.execute_one<Deck>(
+        "insert into {access.decks(instructor)} (name) values ({new.name}) returning *"
+      )
+    )
+  )
+}
+
+fn include_phrase(instructor: Instructor, edit tx: Tx, id: Int, phrase_id: Int) {
+  deck = find(instructor, edit tx, id)
+  phrase = phrases.find(instructor, edit tx, phrase_id)
+  tx.execute("""
+    insert into {access.deck_phrases(instructor)} (deck_id, phrase_id)
+    values ({deck.id}, {phrase.id})
+    on conflict do nothing
+    """)
+}
+
+fn remove_phrase(instructor: Instructor, edit tx: Tx, id: Int, phrase_id: Int) {
+  tx.must_change(
+    "delete from {access.deck_phrases(instructor)} where deck_id = {id} and phrase_id = {phrase_id}"
+  )
+}

@@ -94,3 +94,33 @@ pub fn phrases(_: Instructor) -> Writable<Phrases, Everyone> { Phrases.rows() }
 pub fn cards(_: Instructor) -> Writable<Cards, Everyone> { Cards.rows() }
 pub fn decks(_: Instructor) -> Writable<Decks, Everyone> { Decks.rows() }
 pub fn deck_phrases(_: Instructor) -> Writable<DeckPhrases, Everyone> { DeckPhrases.rows() }
+
+// ## Classes
+// Any instructor may run any class.
+
+pub type Classes {}
+Classes is tables.Shared { name = "class" }
+
+pub Classes is row_ids.Table {
+  Key = Int
+  fn column() -> row_ids.Column { Classes.whole().ids_in("id") }
+}
+
+pub type Enrollments {}
+Enrollments is tables.Shared { name = "enrollment" }
+
+pub type Lessons {}
+
+Lessons is tables.Shared {
+  name = "lesson"
+  fixed = ["class_id", "deck_id"]
+}
+
+pub Lessons is row_ids.Table {
+  Key = Int
+  fn column() -> row_ids.Column { Lessons.whole().ids_in("id") }
+}
+
+pub fn classes(_: Instructor) -> Writable<Classes, Everyone> { Classes.rows() }
+pub fn enrollments(_: Instructor) -> Writable<Enrollments, Everyone> { Enrollments.rows() }
+pub fn lessons(_: Instructor) -> Writable<Lessons, Everyone> { Lessons.rows() }

@@ -52,5 +52,23 @@ pub Migrations is db.Schema {
         create index decks_by_phrase on deck_phrase (phrase_id)
         """,
     ),
+    db.step(
+      "create_class_and_lesson",
+      """
+        create table class (id bigserial primary key, name text not null);
+        create table enrollment (
+          class_id bigint not null references class,
+          trainee_id bigint not null references account,
+          primary key (class_id, trainee_id));
+        create index classes_by_trainee on enrollment (trainee_id);
+        create table lesson (
+          id bigserial primary key,
+          class_id bigint not null references class,
+          deck_id bigint not null references deck,
+          title text not null,
+          taught_at timestamptz);
+        create index lessons_by_class on lesson (class_id, id)
+        """,
+    ),
   ]
 }

@@ -39,3 +39,17 @@ pub fn new_deck(instructor: TestClient, phrase_ids: [Int]) -> Int {
 
   id
 }
+
+pub fn new_class(instructor: TestClient, trainees: [Person]) -> Int {
+  id = instructor.post("/classes", `{"name":"A class"}`).int_at("id")
+  for trainee in trainees {
+    expect instructor.put("/classes/{id}/trainees/{trainee.id}", "").status() == 204
+  }
+
+  id
+}
+
+pub fn plan_lesson(instructor: TestClient, class_id: Int, deck_id: Int) -> Int {
+  body = json.object().put("title", "A lesson").put("deck_id", deck_id).finish()
+  instructor.post("/classes/{class_id}/lessons", body).int_at("id")
+}

@@ -1,6 +1,7 @@
 // Who is calling, and which rows they may reach. A statement takes each table from one of these
 // functions, so a handler can't reach rows that its caller wasn't given.
 
+import error
 import json { Json }
 import keys
 import sql { Everyone, Row, Rows, Writable }
@@ -22,6 +23,18 @@ pub type Instructor = http.Staff<Text>
 
 pub type Admin = verbs.HasRole<Text, 2>
 expect Int(Role.admin) == 2
+
+pub check Trainee { pub id: Int }
+
+pub Trainee is verbs.Caller<Text> {
+  checks = ["trainee"]
+  fn admit(take by: http.SignedIn<Text>, _given: (), edit _tx: verbs.NoDatabase) -> Trainee {
+    if by.role != Int(Role.trainee) { fail error.forbidden("only trainees study cards") }
+    Trainee { id: account_id(by.id) }
+  }
+}
+
+fn account_id(caller_id: Str) -> Int { caller_id.to_int() else panic("sign_in gives numbers") }
 
 // The first migration adds this account.
 const admin_id: Str = "1"
@@ -124,3 +137,45 @@ pub Lessons is row_ids.Table {
 pub fn classes(_: Instructor) -> Writable<Classes, Everyone> { Classes.rows() }
 pub fn enrollments(_: Instructor) -> Writable<Enrollments, Everyone> { Enrollments.rows() }
 pub fn lessons(_: Instructor) -> Writable<Lessons, Everyone> { Lessons.rows() }
+
+// ## Studying
+
+// The phrases in the decks of the lessons that the trainee's classes have been taught.
+fn taught_to(trainee: Trainee) -> Rows<DeckPhrases> {
+  DeckPhrases.rows().read_only().where("""
+    deck_id in (
+      select lesson.deck_id from {Lessons.rows()}
+      join {Enrollments.rows()} on enrollment.class_id = lesson.class_id
+      where enrollment.trainee_id = {trainee.id} and lesson.taught_at is not null)
+    """)
+}
+
+pub fn phrases_to_study(trainee: Trainee) -> Rows<Phrases> {
+  Phrases.rows().read_only().where("id in (select deck_phrase.phrase_id from {taught_to(trainee)})")
+}
+
+pub fn cards_to_study(trainee: Trainee) -> Rows<Cards> {
+  Cards.rows()
+    .read_only()
+    .where("phrase_id in (select deck_phrase.phrase_id from {taught_to(trainee)})")
+}
+
+pub type Reviews {}
+Reviews is tables.Shared { name = "review" }
+
+pub type Schedules {}
+
+Schedules is tables.Shared {
+  name = "schedule"
+  fixed = ["card_id", "trainee_id"]
+}
+
+// The learning records of one trainee, or of all of them.
+pub data Records { reviews: Writable<Reviews, Everyone>, schedules: Writable<Schedules, Everyone> }
+
+pub fn own_records(trainee: Trainee) -> Records {
+  Records {
+    reviews: Reviews.rows().restrict_to("trainee_id = {trainee.id}"),
+    schedules: Schedules.rows().restrict_to("trainee_id = {trainee.id}"),
+  }
+}

@@ -1,5 +1,6 @@
 // The tables. The tests check every statement in the program against them.
 import server/db
+import server/db_rules
 import server/idempotency_sql
 
 pub type Migrations {}
@@ -70,5 +71,26 @@ pub Migrations is db.Schema {
         create index lessons_by_class on lesson (class_id, id)
         """,
     ),
+    db.step(
+      "create_review_and_schedule",
+      """
+        create table review (
+          id bigserial primary key,
+          trainee_id bigint not null references account,
+          card_id bigint not null references card,
+          reviewed_at timestamptz not null,
+          is_correct boolean not null);
+        create index reviews_by_card on review (card_id, trainee_id);
+        create table schedule (
+          card_id bigint not null references card,
+          trainee_id bigint not null references account,
+          level integer not null,
+          due_at timestamptz not null,
+          primary key (card_id, trainee_id));
+        create index schedules_by_trainee on schedule (trainee_id)
+        """,
+    ),
+    db_rules.on_update("review_is_final", "review", "false"),
+    db_rules.on_delete("review_is_kept", "review", "false"),
   ]
 }

@@ -8,6 +8,7 @@ const end_of_calendar = Moment.from_seconds(253_402_300_800)
 // Reviews are ordered by these fields in turn, so two at the same moment go by their ids.
 pub data Review is Json, Row { reviewed_at: Moment, id: Int, is_correct: Bool }
   where reviewed_at < end_of_calendar
+
 Review is Ordered
 
 pub type History { pub readonly reviews: List<Review> }

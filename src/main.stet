@@ -12,6 +12,7 @@ import server/http
 import ./access { Role }
 import ./accounts
 import ./database
+import ./study
 import ./classes
 import ./decks
 import ./phrases
@@ -21,6 +22,7 @@ fn add_routes(edit router: http.Router<Text>) {
   phrases.add_routes(edit router)
   decks.add_routes(edit router)
   classes.add_routes(edit router)
+  study.add_routes(edit router)
   router.health("/healthz", () => true)
 }
 

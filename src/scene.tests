@@ -3,7 +3,7 @@
 import json
 import keys { FakeKeys }
 import server/db { Schema }
-import server/scenarios { TestClient, as_user }
+import server/scenarios { Reply, TestClient, as_user }
 import server/test_db
 import ./database
 import ./main
@@ -52,4 +52,43 @@ pub fn new_class(instructor: TestClient, trainees: [Person]) -> Int {
 pub fn plan_lesson(instructor: TestClient, class_id: Int, deck_id: Int) -> Int {
   body = json.object().put("title", "A lesson").put("deck_id", deck_id).finish()
   instructor.post("/classes/{class_id}/lessons", body).int_at("id")
+}
+
+// An instructor, and a class with one trainee.
+pub data School { ida: TestClient, ann: Person, class: Int }
+
+pub fn new_school() -> School {
+  (ida, ann) = (add_person("ida", "instructor").client, add_person("ann", "trainee"))
+  School { class: new_class(ida, [ann]), ida, ann }
+}
+
+pub data Taught { id: Int, deck: Int, lesson: Int, shown: Reply }
+
+// Adds a phrase in a deck of its own, and teaches that to the class.
+pub fn School.teach(self, wording: Str) -> Taught {
+  shown = @ida.post("/phrases", wording)
+  deck = new_deck(@ida, [shown.int_at("id")])
+  lesson = plan_lesson(@ida, @class, deck)
+  expect @ida.post("/lessons/{lesson}/taught", "").status() == 200
+  Taught { id: shown.int_at("id"), deck, lesson, shown }
+}
+
+pub fn Taught.card(self, kind: Str) -> Int { card_in(@shown.body, kind) }
+
+pub fn card_in(phrase_json: Str, kind: Str) -> Int {
+  for card in json.parse(phrase_json).at("cards").items() {
+    if card.at("kind").text() == kind { return card.at("id").int() }
+  }
+
+  panic("the phrase has no such card")
+}
+
+pub fn answer(trainee: TestClient, card_id: Int, typed: Str) -> Reply {
+  trainee.post("/cards/{card_id}/reviews", json.object().put("answer", typed).finish())
+}
+
+// Returns whether each review in the card's history was right.
+pub fn marks(trainee: TestClient, card_id: Int) -> List<Bool> {
+  shown = json.parse(trainee.get("/cards/{card_id}/reviews").body)
+  shown.at("reviews").items().map(review => review.at("is_correct").bool())
 }

@@ -1,0 +1,48 @@
+// Reads trainees' histories, and keeps their stored schedules equal to what those give.
+import sql { Row }
+import server/db { Tx }
+import ./access { Records }
+import ./history { History, Review }
+import ./spacing { Schedule }
+
+data TraineeReview is Row { trainee_id: Int, review: Review }
+
+// Leaves out a trainee who has no reviews.
+fn histories(
+  edit tx: Tx,
+  records: Records,
+  card_id: Int,
+  trainee_ids: [Int],
+) -> List<(Int, History)> {
+  found = tx.all<TraineeReview>("""
+    select trainee_id, reviewed_at, id, is_correct from {records.reviews}
+    where card_id = {card_id} and trainee_id = any({trainee_ids})
+    order by trainee_id
+    """)
+  found
+    .chunks_by(each => each.trainee_id)
+    .map(own => (own[0].trainee_id, history.merge(own.map(each => each.review))))
+}
+
+pub fn history_of(edit tx: Tx, records: Records, card_id: Int, trainee_id: Int) -> History {
+  [(_, found)] = histories(edit tx, records, card_id, [trainee_id]) else return history.merge([])
+  found
+}
+
+data StoredSchedule is Row { trainee_id: Int, card_id: Int, schedule: Schedule }
+
+// A schedule is always worked out from the whole history, so it can't drift from that.
+pub fn recalculate(edit tx: Tx, records: Records, card_id: Int, trainee_ids: [Int]) {
+  schedules = histories(edit tx, records, card_id, trainee_ids)
+    .filter_map(((trainee_id, past)) => StoredSchedule {
+      trainee_id,
+      card_id,
+      schedule: try spacing.schedule_for(past),
+    })
+
+  _ = tx.insert_all(
+    records.schedules,
+    schedules,
+    on_conflict: "(card_id, trainee_id) do update set level = excluded.level, due_at = excluded.due_at",
+  )
+}

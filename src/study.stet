@@ -1,0 +1,90 @@
+// A trainee's routes: see what's due, answer a card, and look back at its history.
+import error
+import json { Json }
+import sql { Row, Rows }
+import server/db { Page, Tx }
+import server/http { Created }
+import server/row
+import server/row_ids { Id }
+import server/verbs { Verbs }
+import ./access { Cards, Trainee }
+import ./answers
+import ./cards { Kind }
+import ./history { Review }
+import ./inputs { Paging }
+import ./phrases { StoredCard }
+import ./progress
+import ./spacing { Level }
+
+pub fn add_routes(edit router: http.Router<Text>) {
+  router.read("GET /cards", list_cards)
+  router.query("GET /cards/:id/reviews", show_history)
+  router.change("POST /cards/:id/reviews", answer_card)
+}
+
+// A card that has never been reviewed has no level or due time, and counts as due.
+data StudyCard is Json, Row {
+  id: Int,
+  kind: Kind,
+  prompt: Text,
+  context: Text?,
+  level: Level?,
+  due_at: Moment?,
+}
+
+data Filter is http.Query { due: Bool = false }
+
+fn list_cards(trainee: Trainee, filter: Filter, paging: Paging) -> Page<StudyCard> {
+  var rows: Rows<StudyCard> = """
+    select card.id, card.kind, card.prompt, phrase.context, schedule.level, schedule.due_at
+    from {access.cards_to_study(trainee)}
+    join {access.phrases_to_study(trainee)} on phrase.id = card.phrase_id
+    left join {access.own_records(trainee).schedules} on schedule.card_id = card.id
+    """
+  if filter.due { rows = rows.where("due_at is null or due_at <= now()") }
+  db.page<StudyCard>(rows, "due_at, id", paging.page())
+}
+
+data HistoryView is Json { reviews: List<Review> }
+
+fn show_history(trainee: Trainee, edit tx: Tx, id: Int) -> HistoryView {
+  _ = error.found(tx.find<StoredCard>(access.cards_to_study(trainee), id))
+  past = progress.history_of(edit tx, access.own_records(trainee), id, trainee.id)
+  HistoryView { reviews: past.reviews }
+}
+
+// No honest trainee comes near this. It bounds how fast one can fill the database.
+const max_answers_a_day = 100
+
+type Typed = Text where it.char_count() <= 1000
+data Attempt is Json { answer: Typed }
+data CardSchedule is Json, Row { card_id: Int, level: Level, due_at: Moment }
+
+data Marked is Json {
+  card_id: Id<Cards>,
+  expected_answer: Text,
+  review: Review,
+  schedules: List<CardSchedule>,
+}
+
+fn answer_card(trainee: Trainee, edit tx: Tx, id: Int, attempt: Attempt) -> Created<Marked> {
+  card = error.found(tx.find<StoredCard>(access.cards_to_study(trainee), id))
+  records = access.own_records(trainee)
+  recent = row.required(
+    tx.one<Int>(
+      "select count(*) from {records.reviews} where card_id = {id} and reviewed_at > now() - {24h}"
+    )
+  )
+  if recent >= max_answers_a_day {
+    fail error.new(429, "a card takes {max_answers_a_day} answers a day", code: "too_many_answers")
+  }
+
+  review = row.required(tx.execute_one<Review>("""
+    insert into {records.reviews} (trainee_id, card_id, reviewed_at, is_correct)
+    values ({trainee.id}, {id}, now(), {answers.are_same(attempt.answer, card.answer)})
+    returning *
+    """))
+  progress.recalculate(edit tx, records, id, [trainee.id])
+  schedules = tx.all<CardSchedule>("select * from {records.schedules} where card_id = {id}")
+  Created(Marked { card_id: card.id, expected_answer: card.answer, review, schedules })
+}

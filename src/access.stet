@@ -34,7 +34,7 @@ pub Trainee is verbs.Caller<Text> {
   }
 }
 
-fn account_id(caller_id: Str) -> Int { caller_id.to_int() else panic("sign_in gives numbers") }
+pub fn account_id(caller_id: Str) -> Int { caller_id.to_int() else panic("sign_in gives numbers") }
 
 // The first migration adds this account.
 const admin_id: Str = "1"
@@ -103,8 +103,12 @@ pub Decks is row_ids.Table {
 pub type DeckPhrases {}
 DeckPhrases is tables.Shared { name = "deck_phrase" }
 
+pub type Edits {}
+Edits is tables.Shared { name = "edit" }
+
 pub fn phrases(_: Instructor) -> Writable<Phrases, Everyone> { Phrases.rows() }
 pub fn cards(_: Instructor) -> Writable<Cards, Everyone> { Cards.rows() }
+pub fn edits(_: Instructor) -> Writable<Edits, Everyone> { Edits.rows() }
 pub fn decks(_: Instructor) -> Writable<Decks, Everyone> { Decks.rows() }
 pub fn deck_phrases(_: Instructor) -> Writable<DeckPhrases, Everyone> { DeckPhrases.rows() }
 
@@ -157,7 +161,14 @@ pub fn phrases_to_study(trainee: Trainee) -> Rows<Phrases> {
 pub fn cards_to_study(trainee: Trainee) -> Rows<Cards> {
   Cards.rows()
     .read_only()
-    .where("phrase_id in (select deck_phrase.phrase_id from {taught_to(trainee)})")
+    .where(
+      "retired_by is null and phrase_id in (select deck_phrase.phrase_id from {taught_to(trainee)})"
+    )
+}
+
+// A trainee may still have one of these on screen.
+pub fn retired_cards(_: Trainee) -> Rows<Cards> {
+  Cards.rows().read_only().where("retired_by is not null")
 }
 
 pub type Reviews {}
@@ -178,4 +189,8 @@ pub fn own_records(trainee: Trainee) -> Records {
     reviews: Reviews.rows().restrict_to("trainee_id = {trainee.id}"),
     schedules: Schedules.rows().restrict_to("trainee_id = {trainee.id}"),
   }
+}
+
+pub fn all_records(_: Instructor) -> Records {
+  Records { reviews: Reviews.rows(), schedules: Schedules.rows() }
 }

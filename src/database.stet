@@ -92,5 +92,20 @@ pub Migrations is db.Schema {
     ),
     db_rules.on_update("review_is_final", "review", "false"),
     db_rules.on_delete("review_is_kept", "review", "false"),
+    db.step(
+      "create_edit",
+      """
+        create table edit (
+          id bigserial primary key,
+          kind text not null check (kind in ('fix', 'merge', 'split')),
+          instructor_id bigint not null references account,
+          made_at timestamptz not null);
+        alter table card
+          add made_by bigint references edit,
+          add retired_by bigint references edit;
+        drop index one_card_of_each_kind;
+        create unique index one_card_of_each_kind on card (phrase_id, kind) where retired_by is null
+        """,
+    ),
   ]
 }

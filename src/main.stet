@@ -12,6 +12,7 @@ import server/http
 import ./access { Role }
 import ./accounts
 import ./database
+import ./edits
 import ./study
 import ./classes
 import ./decks
@@ -23,6 +24,7 @@ fn add_routes(edit router: http.Router<Text>) {
   decks.add_routes(edit router)
   classes.add_routes(edit router)
   study.add_routes(edit router)
+  edits.add_routes(edit router)
   router.health("/healthz", () => true)
 }
 

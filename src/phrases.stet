@@ -54,17 +54,32 @@ pub fn insert(instructor: Instructor, edit tx: Tx, wording: Wording) -> Int {
     """))
 }
 
-pub fn insert_card(instructor: Instructor, edit tx: Tx, phrase_id: Int, card: Card) -> Int {
+pub fn reword(instructor: Instructor, edit tx: Tx, id: Int, wording: Wording) {
+  tx.must_change("""
+    update {access.phrases(instructor)}
+    set text = {wording.text}, context = {wording.context}, meaning = {wording.meaning},
+      missing_word = {wording.missing_word}, reply = {wording.reply}
+    where id = {id}
+    """)
+}
+
+pub fn insert_card(
+  instructor: Instructor,
+  edit tx: Tx,
+  phrase_id: Int,
+  card: Card,
+  made_by: Int? = none,
+) -> Int {
   row.required(tx.execute_one<Int>("""
-    insert into {access.cards(instructor)} (phrase_id, kind, prompt, answer)
-    values ({phrase_id}, {card.kind}, {card.prompt}, {card.answer})
+    insert into {access.cards(instructor)} (phrase_id, kind, prompt, answer, made_by)
+    values ({phrase_id}, {card.kind}, {card.prompt}, {card.answer}, {made_by})
     returning id
     """))
 }
 
 pub fn current_cards(instructor: Instructor, edit tx: Tx, phrase_ids: [Int]) -> List<StoredCard> {
   tx.all<StoredCard>("""
-    select * from {access.cards(instructor)} where phrase_id = any({phrase_ids})
+    select * from {access.cards(instructor)} where phrase_id = any({phrase_ids}) and retired_by is null
     order by phrase_id, kind
     """)
 }

@@ -45,10 +45,17 @@ fn list_cards(trainee: Trainee, filter: Filter, paging: Paging) -> Page<StudyCar
   db.page<StudyCard>(rows, "due_at, id", paging.page())
 }
 
+fn find_card(trainee: Trainee, edit tx: Tx, id: Int) -> StoredCard {
+  error.found(
+    tx.find<StoredCard>(access.cards_to_study(trainee), id)
+      else tx.find<StoredCard>(access.retired_cards(trainee), id)
+  )
+}
+
 data HistoryView is Json { reviews: List<Review> }
 
 fn show_history(trainee: Trainee, edit tx: Tx, id: Int) -> HistoryView {
-  _ = error.found(tx.find<StoredCard>(access.cards_to_study(trainee), id))
+  _ = find_card(trainee, edit tx, id)
   past = progress.history_of(edit tx, access.own_records(trainee), id, trainee.id)
   HistoryView { reviews: past.reviews }
 }
@@ -68,7 +75,11 @@ data Marked is Json {
 }
 
 fn answer_card(trainee: Trainee, edit tx: Tx, id: Int, attempt: Attempt) -> Created<Marked> {
-  card = error.found(tx.find<StoredCard>(access.cards_to_study(trainee), id))
+  card = find_card(trainee, edit tx, id)
+  if tx.find<StoredCard>(access.cards_to_study(trainee), id) is none {
+    fail error.conflict("an edit has taken this card away", code: "card_retired")
+  }
+
   records = access.own_records(trainee)
   recent = row.required(
     tx.one<Int>(

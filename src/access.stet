@@ -92,6 +92,9 @@ pub Cards is row_ids.Table {
   fn column() -> row_ids.Column { Cards.whole().ids_in("id") }
 }
 
+pub type CardSources {}
+CardSources is tables.Shared { name = "card_source" }
+
 pub type Decks {}
 Decks is tables.Shared { name = "deck" }
 
@@ -108,6 +111,7 @@ Edits is tables.Shared { name = "edit" }
 
 pub fn phrases(_: Instructor) -> Writable<Phrases, Everyone> { Phrases.rows() }
 pub fn cards(_: Instructor) -> Writable<Cards, Everyone> { Cards.rows() }
+pub fn card_sources(_: Instructor) -> Writable<CardSources, Everyone> { CardSources.rows() }
 pub fn edits(_: Instructor) -> Writable<Edits, Everyone> { Edits.rows() }
 pub fn decks(_: Instructor) -> Writable<Decks, Everyone> { Decks.rows() }
 pub fn deck_phrases(_: Instructor) -> Writable<DeckPhrases, Everyone> { DeckPhrases.rows() }
@@ -171,6 +175,14 @@ pub fn retired_cards(_: Trainee) -> Rows<Cards> {
   Cards.rows().read_only().where("retired_by is not null")
 }
 
+// The current cards whose histories have this card's reviews. A current card is its own only heir.
+pub fn heirs(_: Trainee, card_id: Int) -> Rows<CardSources> {
+  CardSources.rows().read_only().where("""
+    source_id = {card_id}
+      and card_id in (select card.id from {Cards.rows()} where card.retired_by is null)
+    """)
+}
+
 pub type Reviews {}
 Reviews is tables.Shared { name = "review" }
 
@@ -182,15 +194,24 @@ Schedules is tables.Shared {
 }
 
 // The learning records of one trainee, or of all of them.
-pub data Records { reviews: Writable<Reviews, Everyone>, schedules: Writable<Schedules, Everyone> }
+pub data Records {
+  reviews: Writable<Reviews, Everyone>,
+  schedules: Writable<Schedules, Everyone>,
+  sources: Rows<CardSources>,
+}
 
 pub fn own_records(trainee: Trainee) -> Records {
   Records {
     reviews: Reviews.rows().restrict_to("trainee_id = {trainee.id}"),
     schedules: Schedules.rows().restrict_to("trainee_id = {trainee.id}"),
+    sources: CardSources.rows().read_only(),
   }
 }
 
 pub fn all_records(_: Instructor) -> Records {
-  Records { reviews: Reviews.rows(), schedules: Schedules.rows() }
+  Records {
+    reviews: Reviews.rows(),
+    schedules: Schedules.rows(),
+    sources: CardSources.rows().read_only(),
+  }
 }

@@ -107,5 +107,31 @@ pub Migrations is db.Schema {
         create unique index one_card_of_each_kind on card (phrase_id, kind) where retired_by is null
         """,
     ),
+    // A review stays with the card that it was given for. A card's history is the reviews of its
+    // sources, which are itself and every card that it carries on, however many edits ago.
+    db.step(
+      "create_card_source",
+      """
+        alter table phrase
+          add made_by bigint references edit,
+          add retired_by bigint references edit;
+        create index phrases_by_edit on phrase (made_by);
+        create table card_source (
+          card_id bigint not null references card,
+          source_id bigint not null references card,
+          primary key (card_id, source_id));
+        create index cards_by_source on card_source (source_id);
+        insert into card_source select id, id from card
+        """,
+    ),
+    // If a current card were another's source, its new reviews would leak into that one's history.
+    db_rules.on_insert(
+      "source_is_retired",
+      "card_source",
+      """
+        new.source_id = new.card_id
+          or exists (select 1 from card where card.id = new.source_id and card.retired_by is not null)
+        """,
+    ),
   ]
 }

@@ -42,7 +42,7 @@ fn add_deck(instructor: Instructor, edit tx: Tx, new: NewDeck) -> Created<Deck> 
 
 fn include_phrase(instructor: Instructor, edit tx: Tx, id: Int, phrase_id: Int) {
   deck = find(instructor, edit tx, id)
-  phrase = phrases.find(instructor, edit tx, phrase_id)
+  phrase = phrases.find_current(instructor, edit tx, phrase_id)
   tx.execute("""
     insert into {access.deck_phrases(instructor)} (deck_id, phrase_id)
     values ({deck.id}, {phrase.id})

@@ -1,5 +1,6 @@
 // Instructors' edits to phrases. Each is one transaction, which also settles every trainee's
 // histories and schedules.
+import error
 import json { Json }
 import sql { Row }
 import server/db { Tx }
@@ -8,10 +9,14 @@ import server/row
 import server/verbs { Verbs }
 import ./access { Instructor }
 import ./cards { Wording }
-import ./phrases { PhraseView, StoredCard }
+import ./phrases { InDeck, PhraseView, StoredCard }
+import ./progress
 import ./survival
 
-pub fn add_routes(edit router: http.Router<Text>) { router.change("PATCH /phrases/:id", fix) }
+pub fn add_routes(edit router: http.Router<Text>) {
+  router.change("PATCH /phrases/:id", fix)
+  router.change("POST /merges", merge)
+}
 
 pub type EditKind = fix | merge | split
 pub EditKind is Json
@@ -33,7 +38,7 @@ Outcome is Json { made as "edit" }
 
 // The phrase keeps its id, and so does each card that survives.
 fn fix(instructor: Instructor, edit tx: Tx, id: Int, patch: http.Patch<Wording>) -> Outcome {
-  wording = patch.applied_to(phrases.find(instructor, edit tx, id).wording)
+  wording = patch.applied_to(phrases.find_current(instructor, edit tx, id).wording)
   before = phrases.current_cards(instructor, edit tx, [id])
   after =
     phrases.cards_for(wording).map(card => (card, survival.predecessors(before, card).first()))
@@ -58,6 +63,78 @@ fn fix(instructor: Instructor, edit tx: Tx, id: Int, patch: http.Patch<Wording>)
   }
 
   outcome(instructor, edit tx, made, [id], before, histories)
+}
+
+// The most phrases that one edit merges or makes.
+const max_phrases = 10
+
+type PhraseIds = List<Int> where 2 <= it.size <= max_phrases, "must have 2 to 10 ids"
+data Merge is Json { phrase_ids: PhraseIds, into: Wording }
+
+fn merge(instructor: Instructor, edit tx: Tx, wanted: Merge) -> Outcome {
+  error.check(Set.of(wanted.phrase_ids).size == wanted.phrase_ids.size, "a phrase is listed twice")
+  replace_phrases(instructor, edit tx, :merge, wanted.phrase_ids, [wanted.into])
+}
+
+// Retires the old phrases, and puts each new one in every deck that had any of them.
+fn replace_phrases(
+  instructor: Instructor,
+  edit tx: Tx,
+  kind: EditKind,
+  old_ids: [Int],
+  wordings: [Wording],
+) -> Outcome {
+  for id in old_ids { _ = phrases.find_current(instructor, edit tx, id) }
+  before = phrases.current_cards(instructor, edit tx, old_ids)
+
+  made = record(instructor, edit tx, kind)
+  tx.execute(
+    "update {access.phrases(instructor)} set retired_by = {made.id} where id = any({old_ids})"
+  )
+  retire(instructor, edit tx, made, before)
+
+  var new_ids = List<Int>(), histories = List<Descent>()
+  for wording in wordings {
+    id = phrases.insert(instructor, edit tx, wording, made_by: made.id)
+    new_ids.push(id)
+    for card in phrases.cards_for(wording) {
+      descent = Descent {
+        card_id: phrases.insert_card(instructor, edit tx, id, card, made_by: made.id),
+        from_card_ids: survival.predecessors(before, card),
+      }
+
+      inherit(instructor, edit tx, descent)
+      histories.push(descent)
+    }
+  }
+
+  replace_in_decks(instructor, edit tx, old_ids, new_ids)
+  outcome(instructor, edit tx, made, new_ids, before, histories)
+}
+
+data CardSource is Row { card_id: Int, source_id: Int }
+
+// Cards that came from one split share a source, which a merge of them has to take only once.
+fn inherit(instructor: Instructor, edit tx: Tx, descent: Descent) {
+  sources = access.card_sources(instructor)
+  source_ids = tx.all<Int>(
+    "select distinct source_id from {sources} where card_id = any({descent.from_card_ids})"
+  )
+  _ = tx.insert_all(sources, source_ids.map(source_id => CardSource {
+    card_id: descent.card_id,
+    source_id,
+  }))
+
+  progress.recalculate_for_everyone(edit tx, access.all_records(instructor), descent.card_id)
+}
+
+fn replace_in_decks(instructor: Instructor, edit tx: Tx, old_ids: [Int], new_ids: [Int]) {
+  places = access.deck_phrases(instructor)
+  deck_ids = tx.all<Int>("select distinct deck_id from {places} where phrase_id = any({old_ids})")
+  tx.execute("delete from {places} where phrase_id = any({old_ids})")
+  for phrase_id in new_ids {
+    _ = tx.insert_all(places, deck_ids.map(deck_id => InDeck { deck_id, phrase_id }))
+  }
 }
 
 fn record(instructor: Instructor, edit tx: Tx, kind: EditKind) -> Edit {

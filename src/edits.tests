@@ -1,5 +1,5 @@
 import keys
-import server/scenarios
+import server/scenarios { day, move_clock }
 import ./scene { answer, card_in, marks, new_school, with_server }
 
 with scenarios
@@ -66,5 +66,77 @@ test "a fix can take a card away, and one that's refused changes nothing" {
     expect school.ida.get(path).body == shown
     expect school.ida.patch(path, `{"reply":null}`).int_at("phrases.0.cards.size") == 2
     expect school.ann.client.get("/cards").int_at("items.size") == 2
+  })
+}
+
+const say_again: Str = `{"text":"Say again","meaning":"Repeat that","reply":"I say again"}`
+const say_again_please: Str = `{"text":"Say again please","meaning":"repeat that.","reply":"Roger"}`
+
+test "a merge interleaves each trainee's histories, and recalculates their schedule" {
+  with_server(() => {
+    school = new_school()
+    bo = scene.add_person("bo", "trainee")
+    _ = school.ida.put("/classes/{school.class}/trainees/{bo.id}", "")
+    (ann, a, b) = (school.ann.client, school.teach(say_again), school.teach(say_again_please))
+    _ = answer(ann, b.card("meaning"), "No idea")
+    _ = answer(ann, a.card("reply"), "I say again")
+    _ = answer(ann, b.card("reply"), "No idea")
+    _ = answer(bo.client, b.card("meaning"), "No idea")
+    for phrase in [a, b] {
+      move_clock(day)
+      _ = answer(ann, phrase.card("meaning"), "Repeat that")
+    }
+
+    merged = school.merge([a.id, b.id], say_again)
+    phrase = merged.json_at("phrases.0")
+    expect merged.json_at("phrases.0.deck_ids") == "[{a.deck},{b.deck}]"
+    expect merged.json_at("ended_card_ids") == "[{b.card("reply")}]"
+    expect marks(ann, card_in(phrase, "meaning")) == [false, true, true]
+    expect marks(ann, card_in(phrase, "reply")) == [true]
+    expect marks(bo.client, card_in(phrase, "meaning")) == [false]
+
+    listed = ann.get("/cards")
+    expect listed.int_at("items.size") == 2 and listed.int_at("items.1.level") == 2
+    expect listed.is_time_near("items.1.due_at", day * 2)
+    expect bo.client.get("/cards").int_at("items.0.level") == 0
+  })
+}
+
+test "a history never passes to a card of another kind" {
+  with_server(() => {
+    school = new_school()
+    (a, b) = (school.teach(say_again), school.teach(say_again_please))
+    merged = school.merge([a.id, b.id], `{"text":"Over","meaning":"Roger","reply":"Repeat that"}`)
+    expect merged.int_at("ended_card_ids.size") == 4
+  })
+}
+
+test "an answer to a card that has just been merged counts for the merged card" {
+  with_server(() => {
+    school = new_school()
+    (ann, a, b) = (school.ann.client, school.teach(say_again), school.teach(say_again_please))
+    meaning = card_in(school.merge([a.id, b.id], say_again).json_at("phrases.0"), "meaning")
+    expect answer(ann, b.card("meaning"), "Repeat that").int_at("schedules.0.card_id") == meaning
+    expect marks(ann, meaning) == [true]
+    expect answer(ann, b.card("reply"), "Roger").status() == 409
+  })
+}
+
+test "a merge needs distinct, current phrases, and they then point to their replacement" {
+  with_server(() => {
+    school = new_school()
+    (ida, a, b) = (school.ida, school.teach(say_again), school.teach(say_again_please))
+    expect school.merge([a.id], say_again).status() == 400
+    expect school.merge([a.id, a.id], say_again).status() == 400
+    expect school.merge([a.id, 99], say_again).status() == 404
+    expect school.merge([a.id, b.id], `{"text":"a","meaning":"b","missing_word":"c"}`).status()
+      == 400
+
+    id = school.merge([a.id, b.id], say_again).int_at("phrases.0.id")
+    expect ida.get("/phrases/{a.id}").json_at("replaced_by") == "[{id}]"
+    expect ida.get("/phrases").int_at("items.size") == 1
+    expect school.merge([a.id, id], say_again).status() == 409
+    expect ida.patch("/phrases/{a.id}", `{"reply":null}`).status() == 409
+    expect ida.put("/decks/{a.deck}/phrases/{b.id}", "").status() == 409
   })
 }

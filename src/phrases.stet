@@ -18,7 +18,7 @@ pub fn add_routes(edit router: http.Router<Text>) {
   router.change("POST /phrases", add_phrase)
 }
 
-pub data Phrase is Row { id: Id<Phrases>, wording: Wording }
+pub data Phrase is Row { id: Id<Phrases>, wording: Wording, retired_by: Int? }
 
 pub data StoredCard is Json, Row {
   id: Id<Cards>,
@@ -33,6 +33,7 @@ pub data PhraseView is Json {
   wording: Flat<Wording>,
   deck_ids: List<Int>,
   cards: List<StoredCard>,
+  replaced_by: List<Int>?,  // The phrases that a merge or a split put in its place.
 }
 
 pub fn cards_for(wording: Wording) -> List<Card> {
@@ -41,15 +42,24 @@ pub fn cards_for(wording: Wording) -> List<Card> {
   }
 }
 
-pub fn find(instructor: Instructor, edit tx: Tx, id: Int) -> Phrase {
+fn find(instructor: Instructor, edit tx: Tx, id: Int) -> Phrase {
   error.found(tx.find<Phrase>(access.phrases(instructor), id))
 }
 
-pub fn insert(instructor: Instructor, edit tx: Tx, wording: Wording) -> Int {
+pub fn find_current(instructor: Instructor, edit tx: Tx, id: Int) -> Phrase {
+  phrase = find(instructor, edit tx, id)
+  if phrase.retired_by is not none {
+    fail error.conflict("phrase {id} has been merged or split", code: "phrase_replaced")
+  }
+
+  phrase
+}
+
+pub fn insert(instructor: Instructor, edit tx: Tx, wording: Wording, made_by: Int? = none) -> Int {
   row.required(tx.execute_one<Int>("""
-    insert into {access.phrases(instructor)} (text, context, meaning, missing_word, reply)
+    insert into {access.phrases(instructor)} (text, context, meaning, missing_word, reply, made_by)
     values ({wording.text}, {wording.context}, {wording.meaning}, {wording.missing_word},
-      {wording.reply})
+      {wording.reply}, {made_by})
     returning id
     """))
 }
@@ -70,11 +80,15 @@ pub fn insert_card(
   card: Card,
   made_by: Int? = none,
 ) -> Int {
-  row.required(tx.execute_one<Int>("""
+  id = row.required(tx.execute_one<Int>("""
     insert into {access.cards(instructor)} (phrase_id, kind, prompt, answer, made_by)
     values ({phrase_id}, {card.kind}, {card.prompt}, {card.answer}, {made_by})
     returning id
     """))
+  tx.execute(
+    "insert into {access.card_sources(instructor)} (card_id, source_id) values ({id}, {id})"
+  )
+  id
 }
 
 pub fn current_cards(instructor: Instructor, edit tx: Tx, phrase_ids: [Int]) -> List<StoredCard> {
@@ -84,7 +98,7 @@ pub fn current_cards(instructor: Instructor, edit tx: Tx, phrase_ids: [Int]) -> 
     """)
 }
 
-data InDeck is Row { deck_id: Int, phrase_id: Int }
+pub data InDeck is Row { deck_id: Int, phrase_id: Int }
 
 fn views(instructor: Instructor, edit tx: Tx, found: [Phrase]) -> List<PhraseView> {
   ids = found.map(phrase => phrase.id.value)
@@ -100,6 +114,11 @@ fn views(instructor: Instructor, edit tx: Tx, found: [Phrase]) -> List<PhraseVie
       .filter(place => place.phrase_id == phrase.id.value)
       .map(place => place.deck_id),
     cards: all_cards.filter(card => card.phrase_id == phrase.id.value),
+    replaced_by: phrase.retired_by.map(
+      edit_id => tx.all<Int>(
+        "select id from {access.phrases(instructor)} where made_by = {edit_id} order by id"
+      )
+    ),
   })
 }
 
@@ -116,7 +135,7 @@ fn list_phrases(
   filter: Filter,
   paging: Paging,
 ) -> Page<PhraseView> {
-  var rows = access.phrases(instructor)
+  var rows = access.phrases(instructor).where("retired_by is null")
   if filter.search is some(part) {
     rows = rows.where("text ilike '%' || {db.escape_like(part)} || '%'")
   }

@@ -5,6 +5,10 @@ import ./access { Records }
 import ./history { History, Review }
 import ./spacing { Schedule }
 
+fn sources_of(edit tx: Tx, records: Records, card_id: Int) -> List<Int> {
+  tx.all<Int>("select source_id from {records.sources} where card_id = {card_id}")
+}
+
 data TraineeReview is Row { trainee_id: Int, review: Review }
 
 // Leaves out a trainee who has no reviews.
@@ -14,9 +18,10 @@ fn histories(
   card_id: Int,
   trainee_ids: [Int],
 ) -> List<(Int, History)> {
+  source_ids = sources_of(edit tx, records, card_id)
   found = tx.all<TraineeReview>("""
     select trainee_id, reviewed_at, id, is_correct from {records.reviews}
-    where card_id = {card_id} and trainee_id = any({trainee_ids})
+    where card_id = any({source_ids}) and trainee_id = any({trainee_ids})
     order by trainee_id
     """)
   found
@@ -45,4 +50,13 @@ pub fn recalculate(edit tx: Tx, records: Records, card_id: Int, trainee_ids: [In
     schedules,
     on_conflict: "(card_id, trainee_id) do update set level = excluded.level, due_at = excluded.due_at",
   )
+}
+
+// Histories are read a few trainees at a time, so that a large school's needn't fit in memory.
+pub fn recalculate_for_everyone(edit tx: Tx, records: Records, card_id: Int) {
+  source_ids = sources_of(edit tx, records, card_id)
+  trainee_ids = tx.all<Int>(
+    "select distinct trainee_id from {records.reviews} where card_id = any({source_ids})"
+  )
+  for batch in trainee_ids.chunks(50) { recalculate(edit tx, records, card_id, batch) }
 }

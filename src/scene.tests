@@ -92,3 +92,7 @@ pub fn marks(trainee: TestClient, card_id: Int) -> List<Bool> {
   shown = json.parse(trainee.get("/cards/{card_id}/reviews").body)
   shown.at("reviews").items().map(review => review.at("is_correct").bool())
 }
+
+pub fn School.merge(self, ids: [Int], into: Str) -> Reply {
+  @ida.post("/merges", "\{\"phrase_ids\":{json.encode(ids)},\"into\":{into}}")
+}

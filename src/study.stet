@@ -74,9 +74,14 @@ data Marked is Json {
   schedules: List<CardSchedule>,
 }
 
+// If the card was merged or split while it was on screen, the answer counts for those that carry it
+// on.
 fn answer_card(trainee: Trainee, edit tx: Tx, id: Int, attempt: Attempt) -> Created<Marked> {
   card = find_card(trainee, edit tx, id)
-  if tx.find<StoredCard>(access.cards_to_study(trainee), id) is none {
+  heir_ids = tx.all<Int>("select card_id from {access.heirs(trainee, id)}")
+  studied_ids =
+    tx.all<Int>("select id from {access.cards_to_study(trainee)} where id = any({heir_ids})")
+  if studied_ids.is_empty() {
     fail error.conflict("an edit has taken this card away", code: "card_retired")
   }
 
@@ -95,7 +100,12 @@ fn answer_card(trainee: Trainee, edit tx: Tx, id: Int, attempt: Attempt) -> Crea
     values ({trainee.id}, {id}, now(), {answers.are_same(attempt.answer, card.answer)})
     returning *
     """))
-  progress.recalculate(edit tx, records, id, [trainee.id])
-  schedules = tx.all<CardSchedule>("select * from {records.schedules} where card_id = {id}")
+  for heir_id in heir_ids {
+    progress.recalculate(edit tx, records, heir_id, [trainee.id])
+  }
+
+  schedules = tx.all<CardSchedule>(
+    "select * from {records.schedules} where card_id = any({studied_ids}) order by card_id"
+  )
   Created(Marked { card_id: card.id, expected_answer: card.answer, review, schedules })
 }

@@ -8,6 +8,7 @@ import server/http
 import server/row
 import server/verbs { Verbs }
 import ./access { Instructor }
+import ./answers
 import ./cards { Wording }
 import ./phrases { InDeck, PhraseView, StoredCard }
 import ./progress
@@ -16,6 +17,7 @@ import ./survival
 pub fn add_routes(edit router: http.Router<Text>) {
   router.change("PATCH /phrases/:id", fix)
   router.change("POST /merges", merge)
+  router.change("POST /phrases/:id/split", split)
 }
 
 pub type EditKind = fix | merge | split
@@ -74,6 +76,21 @@ data Merge is Json { phrase_ids: PhraseIds, into: Wording }
 fn merge(instructor: Instructor, edit tx: Tx, wanted: Merge) -> Outcome {
   error.check(Set.of(wanted.phrase_ids).size == wanted.phrase_ids.size, "a phrase is listed twice")
   replace_phrases(instructor, edit tx, :merge, wanted.phrase_ids, [wanted.into])
+}
+
+type Parts = List<Wording> where 2 <= it.size <= max_phrases, "must have 2 to 10 phrases"
+data Split is Json { into: Parts }
+
+fn split(instructor: Instructor, edit tx: Tx, id: Int, wanted: Split) -> Outcome {
+  // A trainee who's shown a card has to be able to tell which part it asks about.
+  shown = wanted.into.map(part => "{part.text} {part.context else ""}")
+  for at, cue in shown {
+    if shown[..at].any(earlier => answers.are_same(earlier, cue)) {
+      fail error.bad_request("the parts have to differ in text or context", code: "parts_alike")
+    }
+  }
+
+  replace_phrases(instructor, edit tx, :split, [id], wanted.into)
 }
 
 // Retires the old phrases, and puts each new one in every deck that had any of them.

@@ -140,3 +140,60 @@ test "a merge needs distinct, current phrases, and they then point to their repl
     expect ida.put("/decks/{a.deck}/phrases/{b.id}", "").status() == 409
   })
 }
+
+const hold: Str = `{"text":"Hold","meaning":"Stop, or circle","reply":"Holding"}`
+const hold_on_ground: Str = `{"text":"Hold","context":"Taxiing","meaning":"Stop","reply":"Holding"}`
+const hold_in_air: Str = `{"text":"Hold","context":"Flying","meaning":"Circle","reply":"holding!"}`
+
+test "each part of a split has the histories that still apply, and they then grow apart" {
+  with_server(() => {
+    school = new_school()
+    (ann, whole) = (school.ann.client, school.teach(hold))
+    _ = answer(ann, whole.card("meaning"), "Stop or circle")
+    _ = answer(ann, whole.card("reply"), "Holding")
+
+    parts = school.split(whole.id, [hold_on_ground, hold_in_air])
+    (ground, air) = (parts.json_at("phrases.0"), parts.json_at("phrases.1"))
+    expect parts.json_at("ended_card_ids") == "[{whole.card("meaning")}]"
+    expect school.ida.get("/phrases?deck_id={whole.deck}").int_at("items.size") == 2
+    expect marks(ann, card_in(ground, "meaning")).is_empty()
+    due = ann.get("/cards?due=true")
+    expect due.int_at("items.size") == 2 and due.text_at("items.1.context") == "Flying"
+
+    // An answer to the card that was split counts for both parts.
+    expect answer(ann, whole.card("reply"), "Holding").int_at("schedules.size") == 2
+    _ = answer(ann, card_in(ground, "reply"), "No idea")
+    expect marks(ann, card_in(ground, "reply")) == [true, true, false]
+    expect marks(ann, card_in(air, "reply")) == [true, true]
+  })
+}
+
+test "merging the parts of a split doesn't repeat the reviews that they share" {
+  with_server(() => {
+    school = new_school()
+    (ann, whole) = (school.ann.client, school.teach(hold))
+    _ = answer(ann, whole.card("reply"), "Holding")
+    parts = school.split(whole.id, [hold_on_ground, hold_in_air])
+    _ = answer(ann, card_in(parts.json_at("phrases.1"), "reply"), "No idea")
+    _ = answer(ann, card_in(parts.json_at("phrases.0"), "reply"), "Holding")
+
+    merged = school.merge([parts.int_at("phrases.0.id"), parts.int_at("phrases.1.id")], hold)
+    expect merged.json_at("phrases.0.deck_ids") == "[{whole.deck}]"
+    expect marks(ann, card_in(merged.json_at("phrases.0"), "reply")) == [true, false, true]
+  })
+}
+
+test "a split needs parts that can be told apart, and is all or nothing" {
+  with_server(() => {
+    school = new_school()
+    whole = school.teach(hold)
+    _ = answer(school.ann.client, whole.card("reply"), "Holding")
+    listed = school.ann.client.get("/cards").body
+    expect school.split(whole.id, [hold_in_air]).status() == 400
+    expect school.split(whole.id, [hold, `{"text":"HOLD!","meaning":"Wait"}`]).status() == 400
+    expect school.split(whole.id, [hold, `{"text":"a","meaning":"b","missing_word":"c"}`]).status()
+      == 400
+    expect school.split(99, [hold_on_ground, hold_in_air]).status() == 404
+    expect school.ann.client.get("/cards").body == listed
+  })
+}

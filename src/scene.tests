@@ -96,3 +96,7 @@ pub fn marks(trainee: TestClient, card_id: Int) -> List<Bool> {
 pub fn School.merge(self, ids: [Int], into: Str) -> Reply {
   @ida.post("/merges", "\{\"phrase_ids\":{json.encode(ids)},\"into\":{into}}")
 }
+
+pub fn School.split(self, id: Int, into: [Str]) -> Reply {
+  @ida.post("/phrases/{id}/split", "\{\"into\":[{into.join(",")}]}")
+}

@@ -142,9 +142,13 @@ pub Lessons is row_ids.Table {
   fn column() -> row_ids.Column { Lessons.whole().ids_in("id") }
 }
 
+pub type TaughtCards {}
+TaughtCards is tables.Shared { name = "taught_card" }
+
 pub fn classes(_: Instructor) -> Writable<Classes, Everyone> { Classes.rows() }
 pub fn enrollments(_: Instructor) -> Writable<Enrollments, Everyone> { Enrollments.rows() }
 pub fn lessons(_: Instructor) -> Writable<Lessons, Everyone> { Lessons.rows() }
+pub fn taught_cards(_: Instructor) -> Writable<TaughtCards, Everyone> { TaughtCards.rows() }
 
 // ## Studying
 

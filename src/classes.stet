@@ -11,6 +11,7 @@ import ./access { Classes, Instructor, Lessons }
 import ./accounts { Account }
 import ./decks
 import ./inputs { Name, Paging }
+import ./revisits
 
 pub fn add_routes(edit router: http.Router<Text>) {
   router.read("GET /classes", list_classes)
@@ -97,10 +98,14 @@ fn add_lesson(instructor: Instructor, edit tx: Tx, id: Int, new: NewLesson) -> C
     """)))
 }
 
+// Teaching a lesson again is what takes it off the list to revisit.
 fn mark_taught(instructor: Instructor, edit tx: Tx, id: Int) -> Lesson {
-  error.found(
-    tx.execute_one<Lesson>(
-      "update {access.lessons(instructor)} set taught_at = now() where id = {id} returning *"
-    )
-  )
+  last_edit_id =
+    row.required(tx.one<Int>("select coalesce(max(id), 0) from {access.edits(instructor)}"))
+  lesson = error.found(tx.execute_one<Lesson>("""
+    update {access.lessons(instructor)} set taught_at = now(), last_edit_id = {last_edit_id}
+    where id = {id} returning *
+    """))
+  revisits.record_teaching(instructor, edit tx, lesson)
+  lesson
 }

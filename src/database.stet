@@ -133,5 +133,17 @@ pub Migrations is db.Schema {
           or exists (select 1 from card where card.id = new.source_id and card.retired_by is not null)
         """,
     ),
+    // The cards that a lesson had when it was last taught, and the latest edit at that time.
+    db.step(
+      "create_taught_card",
+      """
+        create table taught_card (
+          lesson_id bigint not null references lesson,
+          card_id bigint not null references card,
+          primary key (lesson_id, card_id));
+        alter table lesson add last_edit_id bigint not null default 0;
+        create index lessons_by_deck on lesson (deck_id)
+        """,
+    ),
   ]
 }

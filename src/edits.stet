@@ -12,6 +12,7 @@ import ./answers
 import ./cards { Wording }
 import ./phrases { InDeck, PhraseView, StoredCard }
 import ./progress
+import ./revisits { LessonInClass }
 import ./survival
 
 pub fn add_routes(edit router: http.Router<Text>) {
@@ -34,6 +35,7 @@ data Outcome {
   phrases: List<PhraseView>,
   histories: List<Descent>,
   ended_card_ids: List<Int>,  // The cards whose histories nothing carries on.
+  lessons_to_revisit: List<LessonInClass>,
 }
 
 Outcome is Json { made as "edit" }
@@ -184,5 +186,10 @@ fn outcome(
     ended_card_ids: before
       .map(card => card.id.value)
       .filter(id => not histories.any(descent => descent.from_card_ids.has(id))),
+    lessons_to_revisit: revisits.lessons_missing(
+      instructor,
+      edit tx,
+      histories.map(descent => descent.card_id),
+    ),
   }
 }

@@ -12,6 +12,7 @@ import server/http
 import ./access { Role }
 import ./accounts
 import ./database
+import ./revisits
 import ./edits
 import ./study
 import ./classes
@@ -25,6 +26,7 @@ fn add_routes(edit router: http.Router<Text>) {
   classes.add_routes(edit router)
   study.add_routes(edit router)
   edits.add_routes(edit router)
+  revisits.add_routes(edit router)
   router.health("/healthz", () => true)
 }
 

@@ -1,0 +1,84 @@
+import keys
+import server/scenarios
+import ./scene { School, new_class, new_school, plan_lesson, with_server }
+
+with scenarios
+with Keys, KeyChecks = scene.server_keys()
+
+const roger: Str = `{"text":"Roger","meaning":"Received","reply":"Out"}`
+const copied: Str = `{"text":"Copied","meaning":"Understood","reply":"Out"}`
+
+fn School.revisits(self) -> List<Int> {
+  listed = json.parse(@ida.get("/classes/{@class}/revisits").body)
+  listed.at("items").items().map(lesson => lesson.at("id").int())
+}
+
+test "a changed answer reopens the lessons that taught it, until each is taught again" {
+  with_server(() => {
+    school = new_school()
+    (ida, taught, _) = (school.ida, school.teach(roger), school.teach(copied))
+    _ = plan_lesson(ida, school.class, taught.deck)
+    other_class = new_class(ida, [])
+    other_lesson = plan_lesson(ida, other_class, taught.deck)
+    _ = ida.post("/lessons/{other_lesson}/taught", "")
+
+    tidied = ida.patch("/phrases/{taught.id}", `{"text":"Roger that","meaning":"received."}`)
+    expect tidied.json_at("lessons_to_revisit") == "[]" and school.revisits().is_empty()
+
+    fixed = ida.patch("/phrases/{taught.id}", `{"meaning":"I have received it all"}`)
+    expect fixed.int_at("lessons_to_revisit.size") == 2 and school.revisits() == [taught.lesson]
+    listed = ida.get("/classes/{school.class}/revisits")
+    expect listed.json_at("items.0.edits") == "[{fixed.json_at("edit")}]"
+    expect listed.int_at("items.0.untaught_cards") == 1
+    expect ida.get("/lessons/{taught.lesson}/untaught-cards").json_at("items")
+      == "[{fixed.json_at("phrases.0.cards.0")}]"
+
+    _ = ida.post("/lessons/{taught.lesson}/taught", "")
+    expect school.revisits().is_empty()
+    expect ida.get("/classes/{other_class}/revisits").int_at("items.0.id") == other_lesson
+  })
+}
+
+test "a merge reopens only the lesson whose answer gave way" {
+  with_server(() => {
+    school = new_school()
+    (a, b) = (school.teach(roger), school.teach(copied))
+    merged = school.merge([a.id, b.id], roger)
+    expect merged.int_at("lessons_to_revisit.0.lesson_id") == b.lesson
+    expect school.revisits() == [b.lesson]
+  })
+}
+
+test "a later edit doesn't hide the one that changed the answer" {
+  with_server(() => {
+    school = new_school()
+    (a, b) = (school.teach(roger), school.teach(copied))
+    _ = school.ida.patch("/phrases/{a.id}", `{"meaning":"Understood"}`)
+    merged = school.merge([a.id, b.id], copied)
+    listed = school.ida.get("/classes/{school.class}/revisits")
+    expect school.revisits() == [a.lesson] and listed.int_at("items.0.edits.size") == 2
+    expect listed.text_at("items.0.edits.0.kind") == "fix"
+
+    // Edits from before a lesson was last taught aren't blamed.
+    _ = school.ida.post("/lessons/{a.lesson}/taught", "")
+    _ = school.ida.put(
+      "/decks/{school.teach(roger).deck}/phrases/{merged.int_at("phrases.0.id")}",
+      "",
+    )
+    expect school.ida.get("/classes/{school.class}/revisits").json_at("items.0.edits") == "[]"
+  })
+}
+
+test "a split reopens a lesson for its new meaning, unless that leaves the deck" {
+  with_server(() => {
+    school = new_school()
+    taught = school.teach(roger)
+    parts = school.split(taught.id, [roger, copied])
+    untaught_cards = school.ida.get("/lessons/{taught.lesson}/untaught-cards")
+    expect school.revisits() == [taught.lesson] and untaught_cards.int_at("items.size") == 1
+    expect untaught_cards.text_at("items.0.answer") == "Understood"
+
+    _ = school.ida.delete("/decks/{taught.deck}/phrases/{parts.int_at("phrases.1.id")}")
+    expect school.revisits().is_empty()
+  })
+}

@@ -6,6 +6,7 @@ import json { Json }
 import keys
 import sql { Everyone, Row, Rows, Writable }
 import server/auth
+import server/db { Tx }
 import server/http
 import server/row_ids
 import server/tables
@@ -29,9 +30,13 @@ pub check Trainee { pub id: Int }
 pub Trainee is verbs.Caller<Text> {
   checks = ["trainee"]
   fn admit(take by: http.SignedIn<Text>, _given: (), edit _tx: verbs.NoDatabase) -> Trainee {
-    if by.role != Int(Role.trainee) { fail error.forbidden("only trainees study cards") }
-    Trainee { id: account_id(by.id) }
+    as_trainee(by)
   }
+}
+
+fn as_trainee(caller: http.SignedIn<Text>) -> Trainee {
+  if caller.role != Int(Role.trainee) { fail error.forbidden("only trainees study cards") }
+  Trainee { id: account_id(caller.id) }
 }
 
 pub fn account_id(caller_id: Str) -> Int { caller_id.to_int() else panic("sign_in gives numbers") }
@@ -109,12 +114,12 @@ DeckPhrases is tables.Shared { name = "deck_phrase" }
 pub type Edits {}
 Edits is tables.Shared { name = "edit" }
 
-pub fn phrases(_: Instructor) -> Writable<Phrases, Everyone> { Phrases.rows() }
-pub fn cards(_: Instructor) -> Writable<Cards, Everyone> { Cards.rows() }
-pub fn card_sources(_: Instructor) -> Writable<CardSources, Everyone> { CardSources.rows() }
-pub fn edits(_: Instructor) -> Writable<Edits, Everyone> { Edits.rows() }
+pub fn phrases(_: Instructor) -> Rows<Phrases> { Phrases.rows().read_only() }
+pub fn cards(_: Instructor) -> Rows<Cards> { Cards.rows().read_only() }
+pub fn card_sources(_: Instructor) -> Rows<CardSources> { CardSources.rows().read_only() }
+pub fn edits(_: Instructor) -> Rows<Edits> { Edits.rows().read_only() }
 pub fn decks(_: Instructor) -> Writable<Decks, Everyone> { Decks.rows() }
-pub fn deck_phrases(_: Instructor) -> Writable<DeckPhrases, Everyone> { DeckPhrases.rows() }
+pub fn deck_phrases(_: Instructor) -> Rows<DeckPhrases> { DeckPhrases.rows().read_only() }
 
 // ## Classes
 // Any instructor may run any class.
@@ -148,7 +153,7 @@ TaughtCards is tables.Shared { name = "taught_card" }
 pub fn classes(_: Instructor) -> Writable<Classes, Everyone> { Classes.rows() }
 pub fn enrollments(_: Instructor) -> Writable<Enrollments, Everyone> { Enrollments.rows() }
 pub fn lessons(_: Instructor) -> Writable<Lessons, Everyone> { Lessons.rows() }
-pub fn taught_cards(_: Instructor) -> Writable<TaughtCards, Everyone> { TaughtCards.rows() }
+pub fn taught_cards(_: Instructor) -> Rows<TaughtCards> { TaughtCards.rows().read_only() }
 
 // ## Studying
 
@@ -197,25 +202,68 @@ Schedules is tables.Shared {
   fixed = ["card_id", "trainee_id"]
 }
 
-// The learning records of one trainee, or of all of them.
-pub data Records {
-  reviews: Writable<Reviews, Everyone>,
-  schedules: Writable<Schedules, Everyone>,
-  sources: Rows<CardSources>,
-}
+// What it takes to read the histories of one trainee, or of all of them.
+pub data Histories { reviews: Rows<Reviews>, sources: Rows<CardSources> }
 
-pub fn own_records(trainee: Trainee) -> Records {
-  Records {
-    reviews: Reviews.rows().restrict_to("trainee_id = {trainee.id}"),
-    schedules: Schedules.rows().restrict_to("trainee_id = {trainee.id}"),
+pub fn own_histories(trainee: Trainee) -> Histories {
+  Histories {
+    reviews: Reviews.rows().read_only().where("trainee_id = {trainee.id}"),
     sources: CardSources.rows().read_only(),
   }
 }
 
-pub fn all_records(_: Instructor) -> Records {
-  Records {
-    reviews: Reviews.rows(),
-    schedules: Schedules.rows(),
-    sources: CardSources.rows().read_only(),
+pub fn own_schedules(trainee: Trainee) -> Rows<Schedules> {
+  Schedules.rows().read_only().where("trainee_id = {trainee.id}")
+}
+
+// ## Taking turns
+// Transactions run at read committed, since a large merge would otherwise keep losing to the small
+// answers around it. So the tables that an edit or an answer depends on can only be written through
+// these two callers, which hold their locks until they commit.
+
+// Any number that nothing else in the database locks.
+const edit_lock = 0x6361_7264
+
+// An instructor who has the lock alone, so no other edit and no answer is under way.
+pub check Editor { pub instructor: Instructor }
+
+pub Editor is verbs.Caller<Text> {
+  checks = ["instructor"]
+  fn admit(take by: Instructor, _given: (), edit tx: Tx) -> Editor {
+    _ = tx.one<Text>("select pg_advisory_xact_lock({edit_lock})::text")
+    Editor { instructor: by }
   }
+}
+
+pub fn Editor.phrases(self) -> Writable<Phrases, Everyone> { Phrases.rows() }
+pub fn Editor.cards(self) -> Writable<Cards, Everyone> { Cards.rows() }
+pub fn Editor.card_sources(self) -> Writable<CardSources, Everyone> { CardSources.rows() }
+pub fn Editor.deck_phrases(self) -> Writable<DeckPhrases, Everyone> { DeckPhrases.rows() }
+pub fn Editor.edits(self) -> Writable<Edits, Everyone> { Edits.rows() }
+pub fn Editor.taught_cards(self) -> Writable<TaughtCards, Everyone> { TaughtCards.rows() }
+pub fn Editor.schedules(self) -> Writable<Schedules, Everyone> { Schedules.rows() }
+
+pub fn Editor.histories(self) -> Histories {
+  Histories { reviews: Reviews.rows().read_only(), sources: CardSources.rows().read_only() }
+}
+
+// A trainee who shares the lock with other trainees, and has no other answer under way.
+pub check Answerer { pub trainee: Trainee }
+
+pub Answerer is verbs.Caller<Text> {
+  checks = ["trainee"]
+  fn admit(take by: http.SignedIn<Text>, _given: (), edit tx: Tx) -> Answerer {
+    trainee = as_trainee(by)
+    _ = tx.one<Text>("select pg_advisory_xact_lock_shared({edit_lock})::text")
+    _ = tx.one<Int>("select id from {Accounts.rows()} where id = {trainee.id} for no key update")
+    Answerer { trainee }
+  }
+}
+
+pub fn Answerer.reviews(self) -> Writable<Reviews, Everyone> {
+  Reviews.rows().restrict_to("trainee_id = {@trainee.id}")
+}
+
+pub fn Answerer.schedules(self) -> Writable<Schedules, Everyone> {
+  Schedules.rows().restrict_to("trainee_id = {@trainee.id}")
 }

@@ -7,7 +7,7 @@ import server/http { Created }
 import server/row
 import server/row_ids { Id }
 import server/verbs { Verbs }
-import ./access { Classes, Instructor, Lessons }
+import ./access { Classes, Editor, Instructor, Lessons }
 import ./accounts { Account }
 import ./decks
 import ./inputs { Name, Paging }
@@ -99,13 +99,12 @@ fn add_lesson(instructor: Instructor, edit tx: Tx, id: Int, new: NewLesson) -> C
 }
 
 // Teaching a lesson again is what takes it off the list to revisit.
-fn mark_taught(instructor: Instructor, edit tx: Tx, id: Int) -> Lesson {
-  last_edit_id =
-    row.required(tx.one<Int>("select coalesce(max(id), 0) from {access.edits(instructor)}"))
+fn mark_taught(editor: Editor, edit tx: Tx, id: Int) -> Lesson {
+  last_edit_id = row.required(tx.one<Int>("select coalesce(max(id), 0) from {editor.edits()}"))
   lesson = error.found(tx.execute_one<Lesson>("""
-    update {access.lessons(instructor)} set taught_at = now(), last_edit_id = {last_edit_id}
+    update {access.lessons(editor.instructor)} set taught_at = now(), last_edit_id = {last_edit_id}
     where id = {id} returning *
     """))
-  revisits.record_teaching(instructor, edit tx, lesson)
+  revisits.record_teaching(editor, edit tx, lesson)
   lesson
 }

@@ -7,7 +7,7 @@ import server/http { Created }
 import server/row
 import server/row_ids { Id }
 import server/verbs { Verbs }
-import ./access { Decks, Instructor }
+import ./access { Decks, Editor, Instructor }
 import ./inputs { Name, Paging }
 import ./phrases
 
@@ -40,18 +40,18 @@ fn add_deck(instructor: Instructor, edit tx: Tx, new: NewDeck) -> Created<Deck> 
   )
 }
 
-fn include_phrase(instructor: Instructor, edit tx: Tx, id: Int, phrase_id: Int) {
-  deck = find(instructor, edit tx, id)
-  phrase = phrases.find_current(instructor, edit tx, phrase_id)
+fn include_phrase(editor: Editor, edit tx: Tx, id: Int, phrase_id: Int) {
+  deck = find(editor.instructor, edit tx, id)
+  phrase = phrases.find_current(editor.instructor, edit tx, phrase_id)
   tx.execute("""
-    insert into {access.deck_phrases(instructor)} (deck_id, phrase_id)
+    insert into {editor.deck_phrases()} (deck_id, phrase_id)
     values ({deck.id}, {phrase.id})
     on conflict do nothing
     """)
 }
 
-fn remove_phrase(instructor: Instructor, edit tx: Tx, id: Int, phrase_id: Int) {
+fn remove_phrase(editor: Editor, edit tx: Tx, id: Int, phrase_id: Int) {
   tx.must_change(
-    "delete from {access.deck_phrases(instructor)} where deck_id = {id} and phrase_id = {phrase_id}"
+    "delete from {editor.deck_phrases()} where deck_id = {id} and phrase_id = {phrase_id}"
   )
 }

@@ -7,7 +7,7 @@ import server/db { Tx }
 import server/http
 import server/row
 import server/verbs { Verbs }
-import ./access { Instructor }
+import ./access { Editor, Instructor }
 import ./answers
 import ./cards { Wording }
 import ./phrases { InDeck, PhraseView, StoredCard }
@@ -18,7 +18,12 @@ import ./survival
 pub fn add_routes(edit router: http.Router<Text>) {
   router.change("PATCH /phrases/:id", fix)
   router.change("POST /merges", merge)
-  router.change("POST /phrases/:id/split", split)
+
+  // Ten of the longest wordings take 180 KB, if each character is escaped.
+  router.with(
+    http.Options { max_body: 262_144 },
+    group => group.change("POST /phrases/:id/split", split),
+  )
 }
 
 pub type EditKind = fix | merge | split
@@ -41,32 +46,32 @@ data Outcome {
 Outcome is Json { made as "edit" }
 
 // The phrase keeps its id, and so does each card that survives.
-fn fix(instructor: Instructor, edit tx: Tx, id: Int, patch: http.Patch<Wording>) -> Outcome {
-  wording = patch.applied_to(phrases.find_current(instructor, edit tx, id).wording)
-  before = phrases.current_cards(instructor, edit tx, [id])
+fn fix(editor: Editor, edit tx: Tx, id: Int, patch: http.Patch<Wording>) -> Outcome {
+  wording = patch.applied_to(phrases.find_current(editor.instructor, edit tx, id).wording)
+  before = phrases.current_cards(editor.instructor, edit tx, [id])
   after =
     phrases.cards_for(wording).map(card => (card, survival.predecessors(before, card).first()))
 
-  made = record(instructor, edit tx, :fix)
-  phrases.reword(instructor, edit tx, id, wording)
+  made = record(editor, edit tx, :fix)
+  phrases.reword(editor, edit tx, id, wording)
   ended = before.filter(card => not after.any(((_, kept)) => kept == card.id.value))
-  retire(instructor, edit tx, made, ended)
+  retire(editor, edit tx, made, ended)
 
   var histories = List<Descent>()
   for (card, kept) in after {
     if kept is some(card_id) {
       tx.must_change("""
-        update {access.cards(instructor)} set prompt = {card.prompt}, answer = {card.answer}
+        update {editor.cards()} set prompt = {card.prompt}, answer = {card.answer}
         where id = {card_id}
         """)
       histories.push(Descent { card_id, from_card_ids: [card_id] })
     } else {
-      card_id = phrases.insert_card(instructor, edit tx, id, card, made_by: made.id)
+      card_id = phrases.insert_card(editor, edit tx, id, card, made_by: made.id)
       histories.push(Descent { card_id, from_card_ids: [] })
     }
   }
 
-  outcome(instructor, edit tx, made, [id], before, histories)
+  outcome(editor.instructor, edit tx, made, [id], before, histories)
 }
 
 // The most phrases that one edit merges or makes.
@@ -75,15 +80,15 @@ const max_phrases = 10
 type PhraseIds = List<Int> where 2 <= it.size <= max_phrases, "must have 2 to 10 ids"
 data Merge is Json { phrase_ids: PhraseIds, into: Wording }
 
-fn merge(instructor: Instructor, edit tx: Tx, wanted: Merge) -> Outcome {
+fn merge(editor: Editor, edit tx: Tx, wanted: Merge) -> Outcome {
   error.check(Set.of(wanted.phrase_ids).size == wanted.phrase_ids.size, "a phrase is listed twice")
-  replace_phrases(instructor, edit tx, :merge, wanted.phrase_ids, [wanted.into])
+  replace_phrases(editor, edit tx, :merge, wanted.phrase_ids, [wanted.into])
 }
 
 type Parts = List<Wording> where 2 <= it.size <= max_phrases, "must have 2 to 10 phrases"
 data Split is Json { into: Parts }
 
-fn split(instructor: Instructor, edit tx: Tx, id: Int, wanted: Split) -> Outcome {
+fn split(editor: Editor, edit tx: Tx, id: Int, wanted: Split) -> Outcome {
   // A trainee who's shown a card has to be able to tell which part it asks about.
   shown = wanted.into.map(part => "{part.text} {part.context else ""}")
   for at, cue in shown {
@@ -92,50 +97,48 @@ fn split(instructor: Instructor, edit tx: Tx, id: Int, wanted: Split) -> Outcome
     }
   }
 
-  replace_phrases(instructor, edit tx, :split, [id], wanted.into)
+  replace_phrases(editor, edit tx, :split, [id], wanted.into)
 }
 
 // Retires the old phrases, and puts each new one in every deck that had any of them.
 fn replace_phrases(
-  instructor: Instructor,
+  editor: Editor,
   edit tx: Tx,
   kind: EditKind,
   old_ids: [Int],
   wordings: [Wording],
 ) -> Outcome {
-  for id in old_ids { _ = phrases.find_current(instructor, edit tx, id) }
-  before = phrases.current_cards(instructor, edit tx, old_ids)
+  for id in old_ids { _ = phrases.find_current(editor.instructor, edit tx, id) }
+  before = phrases.current_cards(editor.instructor, edit tx, old_ids)
 
-  made = record(instructor, edit tx, kind)
-  tx.execute(
-    "update {access.phrases(instructor)} set retired_by = {made.id} where id = any({old_ids})"
-  )
-  retire(instructor, edit tx, made, before)
+  made = record(editor, edit tx, kind)
+  tx.execute("update {editor.phrases()} set retired_by = {made.id} where id = any({old_ids})")
+  retire(editor, edit tx, made, before)
 
   var new_ids = List<Int>(), histories = List<Descent>()
   for wording in wordings {
-    id = phrases.insert(instructor, edit tx, wording, made_by: made.id)
+    id = phrases.insert(editor, edit tx, wording, made_by: made.id)
     new_ids.push(id)
     for card in phrases.cards_for(wording) {
       descent = Descent {
-        card_id: phrases.insert_card(instructor, edit tx, id, card, made_by: made.id),
+        card_id: phrases.insert_card(editor, edit tx, id, card, made_by: made.id),
         from_card_ids: survival.predecessors(before, card),
       }
 
-      inherit(instructor, edit tx, descent)
+      inherit(editor, edit tx, descent)
       histories.push(descent)
     }
   }
 
-  replace_in_decks(instructor, edit tx, old_ids, new_ids)
-  outcome(instructor, edit tx, made, new_ids, before, histories)
+  replace_in_decks(editor, edit tx, old_ids, new_ids)
+  outcome(editor.instructor, edit tx, made, new_ids, before, histories)
 }
 
 data CardSource is Row { card_id: Int, source_id: Int }
 
 // Cards that came from one split share a source, which a merge of them has to take only once.
-fn inherit(instructor: Instructor, edit tx: Tx, descent: Descent) {
-  sources = access.card_sources(instructor)
+fn inherit(editor: Editor, edit tx: Tx, descent: Descent) {
+  sources = editor.card_sources()
   source_ids = tx.all<Int>(
     "select distinct source_id from {sources} where card_id = any({descent.from_card_ids})"
   )
@@ -144,11 +147,11 @@ fn inherit(instructor: Instructor, edit tx: Tx, descent: Descent) {
     source_id,
   }))
 
-  progress.recalculate_for_everyone(edit tx, access.all_records(instructor), descent.card_id)
+  progress.recalculate_for_everyone(editor, edit tx, descent.card_id)
 }
 
-fn replace_in_decks(instructor: Instructor, edit tx: Tx, old_ids: [Int], new_ids: [Int]) {
-  places = access.deck_phrases(instructor)
+fn replace_in_decks(editor: Editor, edit tx: Tx, old_ids: [Int], new_ids: [Int]) {
+  places = editor.deck_phrases()
   deck_ids = tx.all<Int>("select distinct deck_id from {places} where phrase_id = any({old_ids})")
   tx.execute("delete from {places} where phrase_id = any({old_ids})")
   for phrase_id in new_ids {
@@ -156,19 +159,19 @@ fn replace_in_decks(instructor: Instructor, edit tx: Tx, old_ids: [Int], new_ids
   }
 }
 
-fn record(instructor: Instructor, edit tx: Tx, kind: EditKind) -> Edit {
+fn record(editor: Editor, edit tx: Tx, kind: EditKind) -> Edit {
   row.required(tx.execute_one<Edit>("""
-    insert into {access.edits(instructor)} (kind, instructor_id, made_at)
-    values ({kind}, {access.account_id(instructor.id)}, now())
+    insert into {editor.edits()} (kind, instructor_id, made_at)
+    values ({kind}, {access.account_id(editor.instructor.id)}, now())
     returning *
     """))
 }
 
 // A retired card keeps its reviews, but is never due again.
-fn retire(instructor: Instructor, edit tx: Tx, made: Edit, retired: [StoredCard]) {
+fn retire(editor: Editor, edit tx: Tx, made: Edit, retired: [StoredCard]) {
   ids = retired.map(card => card.id.value)
-  tx.execute("update {access.cards(instructor)} set retired_by = {made.id} where id = any({ids})")
-  tx.execute("delete from {access.all_records(instructor).schedules} where card_id = any({ids})")
+  tx.execute("update {editor.cards()} set retired_by = {made.id} where id = any({ids})")
+  tx.execute("delete from {editor.schedules()} where card_id = any({ids})")
 }
 
 fn outcome(

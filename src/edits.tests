@@ -1,5 +1,7 @@
 import keys
+import tasks
 import server/scenarios { day, move_clock }
+import server/test_db
 import ./scene { answer, card_in, marks, new_school, with_server }
 
 with scenarios
@@ -195,5 +197,70 @@ test "a split needs parts that can be told apart, and is all or nothing" {
       == 400
     expect school.split(99, [hold_on_ground, hold_in_air]).status() == 404
     expect school.ann.client.get("/cards").body == listed
+  })
+}
+
+test "an answer that races a merge is in the merged history and its schedule" {
+  with_server(() => {
+    school = new_school()
+    (ann, a, b) = (school.ann.client, school.teach(say_again), school.teach(say_again_please))
+    _ = answer(ann, a.card("meaning"), "Repeat that")
+    (merged, answered) = simulate(
+      only: [],
+      () => tasks.all(
+        () => school.merge([a.id, b.id], say_again),
+        () => answer(ann, b.card("meaning"), "No idea"),
+      ),
+    )
+    expect answered.status() == 201
+    expect marks(ann, card_in(merged.json_at("phrases.0"), "meaning")) == [true, false]
+    expect ann.get("/cards").int_at("items.0.level") == 0
+    expect test_db.rows("select count(*) from schedule") == [["1"]]
+  })
+}
+
+test "of two edits that replace one phrase at once, only one is made" {
+  with_server(() => {
+    school = new_school()
+    (a, b) = (school.teach(hold), school.teach(say_again))
+    statuses = simulate(
+      only: [],
+      () => tasks.all(
+        () => school.merge([a.id, b.id], hold).status(),
+        () => school.split(a.id, [hold_on_ground, hold_in_air]).status(),
+      ),
+    )
+    expect statuses == (200, 409) or statuses == (409, 200)
+  })
+}
+
+test "a deck that gains a phrase as it's split never keeps the old one" {
+  with_server(() => {
+    school = new_school()
+    (whole, deck) = (school.teach(hold), scene.new_deck(school.ida, []))
+    (_, included) = simulate(
+      only: [],
+      () => tasks.all(
+        () => school.split(whole.id, [hold_on_ground, hold_in_air]),
+        () => school.ida.put("/decks/{deck}/phrases/{whole.id}", ""),
+      ),
+    )
+    size = school.ida.get("/phrases?deck_id={deck}").int_at("items.size")
+    expect (included.status(), size) == (204, 2) or (included.status(), size) == (409, 0)
+  })
+}
+
+test "whatever fails, a merge that's retried is made once and in full" {
+  with_server(() => {
+    var school = new_school()
+    (ann, a, b) = (school.ann.client, school.teach(say_again), school.teach(say_again_please))
+    _ = answer(ann, a.card("meaning"), "Repeat that")
+    _ = answer(ann, b.card("meaning"), "No idea")
+    school.ida = school.ida.with_header("idempotency-key", "k")
+    _ = simulate(() => school.merge([a.id, b.id], say_again))
+    merged = school.merge([a.id, b.id], say_again)
+    expect marks(ann, card_in(merged.json_at("phrases.0"), "meaning")) == [true, false]
+    listed = ann.get("/cards")
+    expect listed.int_at("items.size") == 2 and listed.int_at("items.0.level") == 0
   })
 }

@@ -8,7 +8,7 @@ import server/http { Created }
 import server/row
 import server/row_ids { Id }
 import server/verbs { Verbs }
-import ./access { Cards, Instructor, Phrases }
+import ./access { Cards, Editor, Instructor, Phrases }
 import ./cards { Card, Kind, Wording }
 import ./inputs { Paging }
 
@@ -55,18 +55,18 @@ pub fn find_current(instructor: Instructor, edit tx: Tx, id: Int) -> Phrase {
   phrase
 }
 
-pub fn insert(instructor: Instructor, edit tx: Tx, wording: Wording, made_by: Int? = none) -> Int {
+pub fn insert(editor: Editor, edit tx: Tx, wording: Wording, made_by: Int? = none) -> Int {
   row.required(tx.execute_one<Int>("""
-    insert into {access.phrases(instructor)} (text, context, meaning, missing_word, reply, made_by)
+    insert into {editor.phrases()} (text, context, meaning, missing_word, reply, made_by)
     values ({wording.text}, {wording.context}, {wording.meaning}, {wording.missing_word},
       {wording.reply}, {made_by})
     returning id
     """))
 }
 
-pub fn reword(instructor: Instructor, edit tx: Tx, id: Int, wording: Wording) {
+pub fn reword(editor: Editor, edit tx: Tx, id: Int, wording: Wording) {
   tx.must_change("""
-    update {access.phrases(instructor)}
+    update {editor.phrases()}
     set text = {wording.text}, context = {wording.context}, meaning = {wording.meaning},
       missing_word = {wording.missing_word}, reply = {wording.reply}
     where id = {id}
@@ -74,20 +74,18 @@ pub fn reword(instructor: Instructor, edit tx: Tx, id: Int, wording: Wording) {
 }
 
 pub fn insert_card(
-  instructor: Instructor,
+  editor: Editor,
   edit tx: Tx,
   phrase_id: Int,
   card: Card,
   made_by: Int? = none,
 ) -> Int {
   id = row.required(tx.execute_one<Int>("""
-    insert into {access.cards(instructor)} (phrase_id, kind, prompt, answer, made_by)
+    insert into {editor.cards()} (phrase_id, kind, prompt, answer, made_by)
     values ({phrase_id}, {card.kind}, {card.prompt}, {card.answer}, {made_by})
     returning id
     """))
-  tx.execute(
-    "insert into {access.card_sources(instructor)} (card_id, source_id) values ({id}, {id})"
-  )
+  tx.execute("insert into {editor.card_sources()} (card_id, source_id) values ({id}, {id})")
   id
 }
 
@@ -149,9 +147,9 @@ fn list_phrases(
   Page { items: views(instructor, edit tx, page.items), next: page.next }
 }
 
-fn add_phrase(instructor: Instructor, edit tx: Tx, wording: Wording) -> Created<PhraseView> {
+fn add_phrase(editor: Editor, edit tx: Tx, wording: Wording) -> Created<PhraseView> {
   new_cards = cards_for(wording)
-  id = insert(instructor, edit tx, wording)
-  for card in new_cards { _ = insert_card(instructor, edit tx, id, card) }
-  Created(show(instructor, edit tx, id))
+  id = insert(editor, edit tx, wording)
+  for card in new_cards { _ = insert_card(editor, edit tx, id, card) }
+  Created(show(editor.instructor, edit tx, id))
 }

@@ -7,7 +7,7 @@ import sql { Row, Rows }
 import server/db { Page, Tx }
 import server/http
 import server/verbs { Verbs }
-import ./access { Instructor }
+import ./access { Editor, Instructor }
 import ./classes { Lesson }
 import ./edits { Edit }
 import ./inputs { Paging }
@@ -18,11 +18,11 @@ pub fn add_routes(edit router: http.Router<Text>) {
   router.query("GET /lessons/:id/untaught-cards", list_untaught_cards)
 }
 
-pub fn record_teaching(instructor: Instructor, edit tx: Tx, lesson: Lesson) {
-  taught = access.taught_cards(instructor)
+pub fn record_teaching(editor: Editor, edit tx: Tx, lesson: Lesson) {
+  taught = editor.taught_cards()
   card_ids = tx.all<Int>("""
-    select card.id from {access.deck_phrases(instructor)}
-    join {access.cards(instructor)} on card.phrase_id = deck_phrase.phrase_id
+    select card.id from {editor.deck_phrases()}
+    join {editor.cards()} on card.phrase_id = deck_phrase.phrase_id
     where deck_phrase.deck_id = {lesson.deck_id} and card.retired_by is null
     """)
   tx.execute("delete from {taught} where lesson_id = {lesson.id}")

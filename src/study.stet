@@ -7,7 +7,7 @@ import server/http { Created }
 import server/row
 import server/row_ids { Id }
 import server/verbs { Verbs }
-import ./access { Cards, Trainee }
+import ./access { Answerer, Cards, Trainee }
 import ./answers
 import ./cards { Kind }
 import ./history { Review }
@@ -39,7 +39,7 @@ fn list_cards(trainee: Trainee, filter: Filter, paging: Paging) -> Page<StudyCar
     select card.id, card.kind, card.prompt, phrase.context, schedule.level, schedule.due_at
     from {access.cards_to_study(trainee)}
     join {access.phrases_to_study(trainee)} on phrase.id = card.phrase_id
-    left join {access.own_records(trainee).schedules} on schedule.card_id = card.id
+    left join {access.own_schedules(trainee)} on schedule.card_id = card.id
     """
   if filter.due { rows = rows.where("due_at is null or due_at <= now()") }
   db.page<StudyCard>(rows, "due_at, id", paging.page())
@@ -56,7 +56,7 @@ data HistoryView is Json { reviews: List<Review> }
 
 fn show_history(trainee: Trainee, edit tx: Tx, id: Int) -> HistoryView {
   _ = find_card(trainee, edit tx, id)
-  past = progress.history_of(edit tx, access.own_records(trainee), id, trainee.id)
+  past = progress.history_of(edit tx, access.own_histories(trainee), id, trainee.id)
   HistoryView { reviews: past.reviews }
 }
 
@@ -76,7 +76,8 @@ data Marked is Json {
 
 // If the card was merged or split while it was on screen, the answer counts for those that carry it
 // on.
-fn answer_card(trainee: Trainee, edit tx: Tx, id: Int, attempt: Attempt) -> Created<Marked> {
+fn answer_card(answerer: Answerer, edit tx: Tx, id: Int, attempt: Attempt) -> Created<Marked> {
+  trainee = answerer.trainee
   card = find_card(trainee, edit tx, id)
   heir_ids = tx.all<Int>("select card_id from {access.heirs(trainee, id)}")
   studied_ids =
@@ -85,27 +86,26 @@ fn answer_card(trainee: Trainee, edit tx: Tx, id: Int, attempt: Attempt) -> Crea
     fail error.conflict("an edit has taken this card away", code: "card_retired")
   }
 
-  records = access.own_records(trainee)
-  recent = row.required(
-    tx.one<Int>(
-      "select count(*) from {records.reviews} where card_id = {id} and reviewed_at > now() - {24h}"
-    )
-  )
+  recent = row.required(tx.one<Int>("""
+    select count(*) from {answerer.reviews()} where card_id = {id} and reviewed_at > now() - {24h}
+    """))
   if recent >= max_answers_a_day {
     fail error.new(429, "a card takes {max_answers_a_day} answers a day", code: "too_many_answers")
   }
 
   review = row.required(tx.execute_one<Review>("""
-    insert into {records.reviews} (trainee_id, card_id, reviewed_at, is_correct)
+    insert into {answerer.reviews()} (trainee_id, card_id, reviewed_at, is_correct)
     values ({trainee.id}, {id}, now(), {answers.are_same(attempt.answer, card.answer)})
     returning *
     """))
   for heir_id in heir_ids {
-    progress.recalculate(edit tx, records, heir_id, [trainee.id])
+    progress.recalculate(edit tx, access.own_histories(trainee), answerer.schedules(), heir_id, [
+      trainee.id,
+    ])
   }
 
   schedules = tx.all<CardSchedule>(
-    "select * from {records.schedules} where card_id = any({studied_ids}) order by card_id"
+    "select * from {answerer.schedules()} where card_id = any({studied_ids}) order by card_id"
   )
   Created(Marked { card_id: card.id, expected_answer: card.answer, review, schedules })
 }

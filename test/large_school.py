@@ -1,0 +1,147 @@
+#!/usr/bin/env python3
+"""Runs the built server on a large school, and makes the largest edits while trainees answer."""
+import http.client
+import json
+import os
+import subprocess
+import threading
+import time
+
+TRAINEES, PHRASES, REVIEWS_EACH, ANSWERING = 1000, 3000, 10, 8
+ADMIN = "a token that only this test uses"
+
+
+def call(token, method, path, body=None):
+    connection = http.client.HTTPConnection("127.0.0.1", int(os.environ["PORT"]), timeout=60)
+    headers = {"authorization": f"Bearer {token}", "content-type": "application/json"}
+    try:
+        connection.request(method, path, body and json.dumps(body), headers)
+        reply = connection.getresponse()
+        text = reply.read()
+    finally:
+        connection.close()
+    assert reply.status < 300, (method, path, reply.status, text)
+    return json.loads(text) if text else None
+
+
+def timed(token, method, path, body=None):
+    start = time.monotonic()
+    reply = call(token, method, path, body)
+    print(f"{time.monotonic() - start:6.2f} s  {method} {path}", flush=True)
+    return reply
+
+
+def sql(statements):
+    command = ["psql", "-qAt", "-v", "ON_ERROR_STOP=1", os.environ["DATABASE_URL"], "-c", statements]
+    return subprocess.run(command, check=True, stdout=subprocess.PIPE, text=True).stdout.strip()
+
+
+def wait_until_up():
+    for _ in range(300):
+        try:
+            return call(ADMIN, "GET", "/decks")
+        except ConnectionError:
+            time.sleep(0.1)
+    raise TimeoutError("the server didn't start")
+
+
+# One class, with a lesson for every 30 phrases and one for all of them. The first ten phrases are
+# duplicates, and every trainee has been getting their cards wrong.
+def fill():
+    sql(f"""
+        insert into account (name, role) select 'trainee', 'trainee' from generate_series(1, {TRAINEES});
+        insert into class (name) values ('Everyone');
+        insert into enrollment select 1, id from account where role = 'trainee';
+        insert into phrase (text, meaning, missing_word, reply)
+          select 'Hold ' || n, 'Stop', 'Hold', 'Holding' from generate_series(1, {PHRASES}) n;
+        insert into card (phrase_id, kind, prompt, answer)
+          select id, kind, text, answer from phrase, lateral (
+            values ('meaning', meaning), ('missing_word', missing_word), ('reply', reply)) c (kind, answer)
+          order by id, kind;
+        insert into card_source select id, id from card;
+        insert into deck (name) select 'Deck' from generate_series(0, {PHRASES} / 30);
+        insert into deck_phrase select 1, id from phrase union all select 2 + id % ({PHRASES} / 30), id from phrase;
+        insert into lesson (class_id, deck_id, title) select 1, id, 'Lesson' from deck order by id;
+        insert into review (trainee_id, card_id, reviewed_at, is_correct)
+          select trainee_id, card.id, now() - n * interval '2 days', false
+          from enrollment, card, generate_series(1, {REVIEWS_EACH}) n where phrase_id <= 10;
+        insert into schedule
+          select card_id, trainee_id, 0, max(reviewed_at) + interval '10 minutes' from review group by 1, 2;
+        analyze account, enrollment, phrase, card, card_source, deck_phrase, lesson, review, schedule""")
+    for lesson in range(2, PHRASES // 30 + 2):
+        call(ADMIN, "POST", f"/lessons/{lesson}/taught")
+    timed(ADMIN, "POST", "/lessons/1/taught")
+
+
+# Each line is as long as it may be, in characters that take the most room in JSON.
+def longest_wording(number):
+    def padded(start):
+        return start.ljust(300, "\U0001039f")  # Ugaritic punctuation, so the answers are unchanged.
+
+    lines = dict(text=f"Hold {number} ", context="x", meaning="Stop", missing_word="Hold", reply="Holding")
+    return {name: padded(start) for name, start in lines.items()}
+
+
+# Answers ten phrases' meanings in turn, whatever has become of them.
+def keep_answering(token, first_card, stop, sent, failures):
+    try:
+        while not stop.wait(0.05) and sent[token] < 900:
+            call(token, "POST", f"/cards/{first_card + sent[token] % 10 * 3}/reviews", {"answer": "Go"})
+            sent[token] += 1
+    except Exception as failure:
+        failures.append(failure)
+
+
+def edit_while_trainees_answer():
+    tokens = [call(ADMIN, "POST", f"/accounts/{2 + n}/token")["token"] for n in range(ANSWERING)]
+    stop, sent, failures = threading.Event(), dict.fromkeys(tokens, 0), []
+    affected = tokens[::2]  # The others answer cards that no edit touches.
+    threads = [
+        threading.Thread(target=keep_answering, args=(t, 1 if t in affected else 31, stop, sent, failures))
+        for t in tokens
+    ]
+    for thread in threads:
+        thread.start()
+    try:
+        time.sleep(0.5)
+        merge = {"phrase_ids": list(range(1, 11)), "into": longest_wording(0)}
+        merged = timed(ADMIN, "POST", "/merges", merge)["phrases"][0]
+        split = {"into": [longest_wording(n) for n in range(10)]}
+        parts = timed(ADMIN, "POST", f"/phrases/{merged['id']}/split", split)["phrases"]
+        merge["phrase_ids"] = [part["id"] for part in parts]
+        merged = timed(ADMIN, "POST", "/merges", merge)["phrases"][0]
+        fixed = timed(ADMIN, "PATCH", f"/phrases/{merged['id']}", {"reply": "Wilco"})
+    finally:
+        stop.set()
+        for thread in threads:
+            thread.join()
+    assert not failures, failures
+
+    card = merged["cards"][0]["id"]
+    for token in affected:
+        reviews = call(token, "GET", f"/cards/{card}/reviews")["reviews"]
+        assert len({review["id"] for review in reviews}) == len(reviews) == 10 * REVIEWS_EACH + sent[token]
+
+    # Every answer was wrong, so each schedule is ten minutes after its trainee's latest.
+    assert sql(f"""
+        select count(*) from schedule join (
+          select trainee_id, max(reviewed_at) as latest from review
+          where card_id in (select id from card where kind = 'meaning' and phrase_id <= 10)
+          group by 1) r using (trainee_id)
+        where card_id = {card} and due_at = latest + interval '10 minutes'""") == str(TRAINEES)
+    assert len(fixed["lessons_to_revisit"]) == 11
+    assert len(timed(ADMIN, "GET", "/classes/1/revisits")["items"]) == 11
+    assert len(timed(ADMIN, "GET", "/lessons/1/untaught-cards")["items"]) == 1
+    assert len(timed(ADMIN, "GET", "/phrases?deck_id=1&search=hold")["items"]) == 100
+    assert len(timed(tokens[0], "GET", "/cards?due=true")["items"]) == 100
+    timed(tokens[0], "POST", f"/cards/{card}/reviews", {"answer": "\U0001039f" * 1000})
+
+
+server = subprocess.Popen([os.environ["PROGRAM"]], env={**os.environ, "ADMIN_TOKEN": ADMIN})
+try:
+    wait_until_up()
+    fill()
+    edit_while_trainees_answer()
+finally:
+    server.terminate()
+    server.wait()

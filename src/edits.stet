@@ -56,6 +56,7 @@ fn fix(editor: Editor, edit tx: Tx, id: Int, patch: http.Patch<Wording>) -> Outc
   phrases.reword(editor, edit tx, id, wording)
   ended = before.filter(card => not after.any(((_, kept)) => kept == card.id.value))
   retire(editor, edit tx, made, ended)
+  progress.drop_schedules(editor, edit tx, ended.map(card => card.id.value))
 
   var histories = List<Descent>()
   for (card, kept) in after {
@@ -130,6 +131,7 @@ fn replace_phrases(
     }
   }
 
+  progress.drop_schedules(editor, edit tx, before.map(card => card.id.value))
   replace_in_decks(editor, edit tx, old_ids, new_ids)
   outcome(editor.instructor, edit tx, made, new_ids, before, histories)
 }
@@ -147,7 +149,13 @@ fn inherit(editor: Editor, edit tx: Tx, descent: Descent) {
     source_id,
   }))
 
-  progress.recalculate_for_everyone(editor, edit tx, descent.card_id)
+  // With one predecessor the histories are the same, and so are the schedules. Copying them keeps a
+  // large split from holding up every trainee for seconds.
+  if descent.from_card_ids is [only] {
+    progress.copy_schedules(editor, edit tx, only, descent.card_id)
+  } else {
+    progress.recalculate_for_everyone(editor, edit tx, descent.card_id)
+  }
 }
 
 fn replace_in_decks(editor: Editor, edit tx: Tx, old_ids: [Int], new_ids: [Int]) {
@@ -167,11 +175,10 @@ fn record(editor: Editor, edit tx: Tx, kind: EditKind) -> Edit {
     """))
 }
 
-// A retired card keeps its reviews, but is never due again.
+// A retired card keeps its reviews.
 fn retire(editor: Editor, edit tx: Tx, made: Edit, retired: [StoredCard]) {
   ids = retired.map(card => card.id.value)
   tx.execute("update {editor.cards()} set retired_by = {made.id} where id = any({ids})")
-  tx.execute("delete from {editor.schedules()} where card_id = any({ids})")
 }
 
 fn outcome(

@@ -69,3 +69,13 @@ pub fn recalculate_for_everyone(editor: Editor, edit tx: Tx, card_id: Int) {
     recalculate(edit tx, histories, editor.schedules(), card_id, batch)
   }
 }
+
+pub fn copy_schedules(editor: Editor, edit tx: Tx, from_card_id: Int, to_card_id: Int) {
+  stored = editor.schedules()
+  originals = tx.all<StoredSchedule>("select * from {stored} where card_id = {from_card_id}")
+  _ = tx.insert_all(stored, originals.map(each => StoredSchedule { ..each, card_id: to_card_id }))
+}
+
+pub fn drop_schedules(editor: Editor, edit tx: Tx, card_ids: [Int]) {
+  tx.execute("delete from {editor.schedules()} where card_id = any({card_ids})")
+}

@@ -108,6 +108,7 @@ def edit_while_trainees_answer():
         merged = timed(ADMIN, "POST", "/merges", merge)["phrases"][0]
         split = {"into": [longest_wording(n) for n in range(10)]}
         parts = timed(ADMIN, "POST", f"/phrases/{merged['id']}/split", split)["phrases"]
+        assert sql(f"select count(*) from schedule where card_id = {parts[9]['cards'][2]['id']}") == str(TRAINEES)
         merge["phrase_ids"] = [part["id"] for part in parts]
         merged = timed(ADMIN, "POST", "/merges", merge)["phrases"][0]
         fixed = timed(ADMIN, "PATCH", f"/phrases/{merged['id']}", {"reply": "Wilco"})

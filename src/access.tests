@@ -1,0 +1,50 @@
+import keys
+import server/access_test { Customer }
+import server/scenarios { TestClient }
+import ./scene { add_person, answer, new_school, with_server }
+
+with scenarios
+with Keys, KeyChecks = scene.server_keys()
+
+const roger: Str = `{"text":"Roger","meaning":"Received"}`
+
+test "classmates share a card, but not its history or its schedule" {
+  with_server(() => {
+    school = new_school()
+    bo = add_person("bo", "trainee")
+    _ = school.ida.put("/classes/{school.class}/trainees/{bo.id}", "")
+    card = school.teach(roger).card("meaning")
+    _ = answer(school.ann.client, card, "Received")
+    expect scene.marks(bo.client, card).is_empty()
+      and not bo.client.get("/cards").contains("due_at")
+    expect answer(bo.client, card, "No idea").int_at("schedules.size") == 1
+    expect school.ann.client.get("/cards").int_at("items.0.level") == 1
+  })
+}
+
+// Each trainee is in a class of their own, and has answered a card.
+fn set_up_trainee(name: Str) -> Customer {
+  (ida, trainee) = (add_person("instructor", "instructor").client, add_person(name, "trainee"))
+  school = scene.School { ida, class: scene.new_class(ida, [trainee]), ann: trainee }
+  for _ in 0..2 {
+    taught =
+      school.teach(json.object().put("text", name).put("meaning", "{name}'s answer").finish())
+    _ = answer(trainee.client, taught.shown.int_at("cards.0.id"), "No idea")
+  }
+
+  hold = `{"text":"Hold short","meaning":"Stop","missing_word":"short"}`
+  parts = school.split(ida.post("/phrases", hold).int_at("id"), [hold, roger])
+  _ = school.merge([parts.int_at("phrases.0.id"), parts.int_at("phrases.1.id")], hold)
+  _ = trainee.client.get("/cards?after={trainee.client.get("/cards?limit=1").text_at("next")}")
+  Customer {
+    people: [trainee.client],
+    staff: [scene.admin(), ida],
+    staff_only: ["/accounts/*", "/phrases/*", "/merges", "/decks/*", "/classes/*", "/lessons/*"],
+  }
+}
+
+// This finds each route by itself, including any that's added later.
+test "each route keeps trainees apart, and only studying is open to them" {
+  set_time_limit(5m)
+  access_test.run(with_server, set_up_trainee)
+}

@@ -20,3 +20,32 @@
 5. As an instructor, I'm told of each lesson that now has a card which the class wasn't taught in it,
    and of no other lesson.
 6. Only instructors change what's taught, and no other trainee sees or adds to my reviews.
+
+## Other rules
+**Answers**
+- A mark between two digits counts, unless it's a thousands comma, and so does a leading minus sign
+  or decimal point. So do accents, symbols, and % & # @.
+- Punctuation can stand for a space or for nothing, so "take-off" is both "take off" and "takeoff".
+  Those two differ from each other, as "a part" and "apart" do.
+
+**Phrases and edits**
+- Each field of a wording has up to 300 characters, and more than punctuation. A name has up to 100.
+- The missing word is one whole word of the text, and every use of it is blanked.
+- A history only passes between cards of the same kind. Changing just a prompt keeps it.
+- A fix keeps the ids of the phrase and its surviving cards. A merge or a split makes new ones, in
+  every deck that had an old phrase. The old phrase then shows `replaced_by`, and editing it gets 409.
+- A merge takes 2 to 10 phrases. A split makes 2 to 10, which have to differ in text or context.
+- All instructors share all phrases, decks and classes.
+
+**Studying**
+- A trainee has the cards that are now in the decks of their classes' taught lessons. If a card
+  leaves those, its history and schedule are kept in case it comes back.
+- An answer to a card that has since been merged or split counts for each card that carries it on.
+  If none of the trainee's does, it gets 409.
+- Reviews are timed by the database's clock. Two at the same moment go in the order they were saved.
+- A typed answer has up to 1,000 characters. A trainee may answer one card 100 times in 24 hours.
+
+**Revisits**
+- A taught lesson needs a revisit while its deck has a card that neither was taught in that lesson
+  nor carries on one that was. Adding a phrase to the deck does that too. Taking a card away doesn't.
+- Marking a lesson as taught covers its deck as it is at that moment.

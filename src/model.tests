@@ -13,12 +13,13 @@ with Keys, KeyChecks = scene.server_keys()
 type Word = stop | go
 type Pick = Int where 0 <= it <= 5
 type OneOfTwo = Int where 0 <= it <= 1
-data Answers { meaning: Word, reply: Word?, is_shouted: Bool }
+data Answers { meaning: Word, missing_word: Word?, reply: Word?, is_shouted: Bool }
+type Several = Int where 2 <= it <= 4
 
 type Action =
   | fix(Pick, Answers)
-  | merge(Pick, Answers)
-  | split(Pick, Answers, Answers)
+  | merge(Pick, Several, Answers)
+  | split(Pick, Several, [Answers; 4])
   | study(trainee: OneOfTwo, phrase: Pick, typed: Word)
   | wait_a_day
   | teach(OneOfTwo)
@@ -45,23 +46,38 @@ type Course {
   phrases: List<ModelPhrase>,
 }
 
-fn wording(text: Str, answers: Answers) -> Text {
-  typed = [answers.meaning, answers.reply else :stop].map(word => if answers.is_shouted {
-    "{word.name.upper_ascii()}!"
-  } else {
-    "{word.name}"
-  })
-
-  var fields = json.object().put("text", text).put("meaning", typed[0])
-  reply: Text? = if answers.reply is none { none } else { typed[1] }
-  fields.put("reply", reply).finish()
+fn Answers.by_kind(self) -> List<(Text, Word?)> {
+  [("meaning", some(@meaning)), ("missing_word", @missing_word), ("reply", @reply)]
 }
+
+fn wording(title: Str, answers: Answers) -> Text {
+  var fields = json.object().put("text", "{title}: stop or go")
+  for (kind, expected) in answers.by_kind() {
+    written = expected.map(word => if answers.is_shouted {
+      "{word.name.upper_ascii()}!"
+    } else {
+      "{word.name}"
+    })
+
+    fields = fields.put(kind, written)
+  }
+
+  fields.finish()
+}
+
+fn ModelCard.carries_on(self, source: ModelCard) -> Bool {
+  source.kind == @kind and source.answer == @answer
+}
+
+fn cards_of(phrases: [ModelPhrase]) -> List<ModelCard> { phrases.flat_map(phrase => phrase.cards) }
+
+fn sorted_ids(cards: [ModelCard]) -> List<Int> { cards.map(card => card.id).sorted() }
 
 // The phrase that has these answers, and comes from the phrases `before`.
 fn successor(before: [ModelPhrase], answers: Answers, shown: Str) -> ModelPhrase {
   var phrase = ModelPhrase { id: json.parse(shown).at("id").int(), decks: Set(), cards: [] }
   for old in before { phrase.decks.add_all(old.decks) }
-  for (kind, expected) in [("meaning", some(answers.meaning)), ("reply", answers.reply)] {
+  for (kind, expected) in answers.by_kind() {
     word = expected else continue
     var card = ModelCard {
       id: card_in(shown, kind),
@@ -71,8 +87,8 @@ fn successor(before: [ModelPhrase], answers: Answers, shown: Str) -> ModelPhrase
       taught_in: Set(),
     }
 
-    for source in before.flat_map(each => each.cards) {
-      if source.kind != kind or source.answer != word { continue }
+    for source in cards_of(before) {
+      if not card.carries_on(source) { continue }
       for review in source.reviews { _ = card.reviews.push_unique(review) }
       card.taught_in.add_all(source.taught_in)
     }
@@ -88,7 +104,7 @@ fn new_course() -> Course {
   school = new_school()
   bo = add_person("bo", "trainee")
   _ = school.ida.put("/classes/{school.class}/trainees/{bo.id}", "")
-  answers = Answers { meaning: :stop, reply: :go, is_shouted: false }
+  answers = Answers { meaning: :stop, missing_word: :stop, reply: :go, is_shouted: false }
   var phrases = List<ModelPhrase>()
   for decks in [Set.of([0]), Set.of([1]), Set.of([0, 1])] {
     shown = school.ida.post("/phrases", wording("First", answers)).body
@@ -112,23 +128,56 @@ fn Course.take_phrase(edit self, pick: Pick) -> ModelPhrase {
   @phrases.remove(pick % @phrases.size)
 }
 
+// Puts the phrases that an edit made in place of those `before`, and checks what it reported.
+fn Course.follow_edit(edit self, before: [ModelPhrase], made: [Answers], reply: Reply) {
+  var after = List<ModelPhrase>()
+  for at, answers in made {
+    after.push(successor(before, answers, reply.json_at("phrases.{at}")))
+  }
+
+  @phrases.extend(after)
+
+  (old_cards, new_cards) = (cards_of(before), cards_of(after))
+  outcome = json.parse(reply.body)
+  histories = outcome.at("histories")
+    .items()
+    .map(item => (item.at("card_id").int(), sorted_ints(item.at("from_card_ids"))))
+  expect histories == new_cards.map(
+    card => (card.id, sorted_ids(old_cards.filter(source => card.carries_on(source))))
+  )
+  expect sorted_ints(outcome.at("ended_card_ids"))
+    == sorted_ids(old_cards.filter(source => not new_cards.any(card => card.carries_on(source))))
+
+  var reopened = List<(Int, Int)>()
+  for lesson, id in @lessons {
+    if not untaught(after, lesson).is_empty() { reopened.push((@school.class, id)) }
+  }
+
+  reported = outcome.at("lessons_to_revisit").items()
+  expect reported.map(item => (item.at("class_id").int(), item.at("lesson_id").int())) == reopened
+}
+
+fn untaught(phrases: [ModelPhrase], lesson: Int) -> List<ModelCard> {
+  cards_of(phrases.filter(phrase => phrase.decks.has(lesson)))
+    .filter(card => not card.taught_in.has(lesson))
+}
+
 fn Course.act(edit self, action: Action) {
   match action {
     :fix(pick, answers) => {
       before = @take_phrase(pick)
       fixed = @school.ida.patch("/phrases/{before.id}", wording("Fixed", answers))
-      @phrases.push(successor([before], answers, fixed.json_at("phrases.0")))
+      @follow_edit([before], [answers], fixed)
     }
-    :merge(pick, answers) => if @phrases.size > 1 {
-      before = [@take_phrase(pick), @take_phrase(pick)]
+    :merge(pick, count, answers) => if @phrases.size > 1 {
+      before = List.filled_by(min(count, @phrases.size), _ => @take_phrase(pick))
       merged = @school.merge(before.map(phrase => phrase.id), wording("Merged", answers))
-      @phrases.push(successor(before, answers, merged.json_at("phrases.0")))
+      @follow_edit(before, [answers], merged)
     }
-    :split(pick, first, second) => {
-      before = @take_phrase(pick)
-      parts = @school.split(before.id, [wording("One", first), wording("Two", second)])
-      @phrases.push(successor([before], first, parts.json_at("phrases.0")))
-      @phrases.push(successor([before], second, parts.json_at("phrases.1")))
+    :split(pick, count, choices) => {
+      (before, parts) = (@take_phrase(pick), choices[..count])
+      wordings = List.filled_by(parts.size, at => wording("Part {at}", parts[at]))
+      @follow_edit([before], parts, @school.split(before.id, wordings.map(each => each[..])))
     }
     :study(trainee, pick, typed) => {
       at = pick % @phrases.size
@@ -170,15 +219,17 @@ fn next_review(reviews: [ModelReview]) -> Moment? {
 
 fn moment(text: Str) -> Moment { time.parse(text) else panic("the server sent a bad time") }
 
+fn sorted_ints(list: json.Node) -> List<Int> { list.items().map(item => item.int()).sorted() }
+
 fn ids_at(reply: Reply, list: Str) -> List<Int> {
   json.parse(reply.body).at(list).items().map(item => item.at("id").int())
 }
 
 fn Course.compare(self) {
-  cards = @phrases.flat_map(phrase => phrase.cards)
+  cards = cards_of(@phrases)
   for trainee, client in @trainees {
     listed = client.get("/cards")
-    expect ids_at(listed, "items").sorted() == cards.map(card => card.id).sorted()
+    expect ids_at(listed, "items").sorted() == sorted_ids(cards)
     for item in json.parse(listed.body).at("items").items() {
       card = cards.first_where(each => each.id == item.at("id").int()) else panic("it's listed")
       own = card.reviews.filter(review => review.trainee == trainee)
@@ -189,13 +240,9 @@ fn Course.compare(self) {
 
   var to_revisit = List<Int>()
   for lesson, id in @lessons {
-    untaught = @phrases
-      .filter(phrase => phrase.decks.has(lesson))
-      .flat_map(phrase => phrase.cards)
-      .filter(card => not card.taught_in.has(lesson))
-    expect ids_at(@school.ida.get("/lessons/{id}/untaught-cards"), "items")
-      == untaught.map(card => card.id).sorted()
-    if not untaught.is_empty() { to_revisit.push(id) }
+    missing = sorted_ids(untaught(@phrases, lesson))
+    expect ids_at(@school.ida.get("/lessons/{id}/untaught-cards"), "items") == missing
+    if not missing.is_empty() { to_revisit.push(id) }
   }
 
   expect ids_at(@school.ida.get("/classes/{@school.class}/revisits"), "items") == to_revisit

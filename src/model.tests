@@ -1,7 +1,9 @@
 // Runs generated courses on the server and on a plain model of SPEC.md, which calls none of the
 // server's code. In the model, each card holds its own copy of its history.
+import arrays
 import json
 import keys
+import random
 import time
 import server/scenarios { Reply, TestClient, day, move_clock }
 import ./scene { School, add_person, answer, card_in, new_deck, new_school, with_server }
@@ -13,6 +15,7 @@ with Keys, KeyChecks = scene.server_keys()
 type Word = stop | go
 type Pick = Int where 0 <= it <= 5
 type OneOfTwo = Int where 0 <= it <= 1
+type OneOfFour = Int where 0 <= it <= 3
 data Answers { meaning: Word, missing_word: Word?, reply: Word?, is_shouted: Bool }
 type Several = Int where 2 <= it <= 4
 
@@ -21,8 +24,11 @@ type Action =
   | merge(Pick, Several, Answers)
   | split(Pick, Several, [Answers; 4])
   | study(trainee: OneOfTwo, phrase: Pick, typed: Word)
+  | answer_replaced(trainee: OneOfTwo, how_far_back: u8, typed: Word)
   | wait_a_day
-  | teach(OneOfTwo)
+  | teach(lesson: OneOfFour)
+  | include_or_remove(deck: OneOfTwo, phrase: Pick)
+  | enroll_or_withdraw(class: OneOfTwo, trainee: OneOfTwo)
 
 type Actions = List<Action> where it.size <= 14
 
@@ -34,16 +40,30 @@ data ModelCard {
   answer: Word,
   reviews: List<ModelReview>,
   taught_in: Set<Int>,
+  came_from: Set<Int>,  // The ids of the cards that it carries on, however many edits ago.
+  edit_ids: Set<Int>,   // The edits that made it or one of those.
 }
 
 data ModelPhrase { id: Int, decks: Set<Int>, cards: List<ModelCard> }
 
-// Lesson 0 teaches deck 0, and lesson 1 teaches deck 1.
+data ModelLesson {
+  id: Int,
+  class: Int,
+  deck: Int,
+  is_taught: Bool = false,
+  later_edit_ids: List<Int> = [],
+}
+
+// The model knows trainees, classes, decks and lessons by their positions in these lists.
 type Course {
   school: School,
-  trainees: List<TestClient>,
-  lessons: List<Int>,
-  phrases: List<ModelPhrase>,
+  trainees: List<scene.Person>,
+  class_ids: List<Int>,
+  deck_ids: List<Int>,
+  lessons: List<ModelLesson> = [],
+  enrolled: Set<(Int, Int)> = Set(),  // A class and a trainee.
+  phrases: List<ModelPhrase> = [],
+  replaced: List<ModelCard> = [],
 }
 
 fn Answers.by_kind(self) -> List<(Text, Word?)> {
@@ -74,7 +94,7 @@ fn cards_of(phrases: [ModelPhrase]) -> List<ModelCard> { phrases.flat_map(phrase
 fn sorted_ids(cards: [ModelCard]) -> List<Int> { cards.map(card => card.id).sorted() }
 
 // The phrase that has these answers, and comes from the phrases `before`.
-fn successor(before: [ModelPhrase], answers: Answers, shown: Str) -> ModelPhrase {
+fn successor(before: [ModelPhrase], answers: Answers, shown: Str, edit_id: Int?) -> ModelPhrase {
   var phrase = ModelPhrase { id: json.parse(shown).at("id").int(), decks: Set(), cards: [] }
   for old in before { phrase.decks.add_all(old.decks) }
   for (kind, expected) in answers.by_kind() {
@@ -85,14 +105,19 @@ fn successor(before: [ModelPhrase], answers: Answers, shown: Str) -> ModelPhrase
       answer: word,
       reviews: [],
       taught_in: Set(),
+      came_from: Set(),
+      edit_ids: Set(),
     }
 
     for source in cards_of(before) {
       if not card.carries_on(source) { continue }
       for review in source.reviews { _ = card.reviews.push_unique(review) }
       card.taught_in.add_all(source.taught_in)
+      card.came_from.extend(source.came_from.keys() + [source.id])
+      card.edit_ids.add_all(source.edit_ids)
     }
 
+    if edit_id is some(id) and not card.came_from.has(card.id) { _ = card.edit_ids.add(id) }
     card.reviews.sort_by(review => (review.at, review.id))
     phrase.cards.push(card)
   }
@@ -100,24 +125,35 @@ fn successor(before: [ModelPhrase], answers: Answers, shown: Str) -> ModelPhrase
   phrase
 }
 
+// Each of two classes has a trainee, and a lesson for each of two decks. The last is only planned.
 fn new_course() -> Course {
   school = new_school()
-  bo = add_person("bo", "trainee")
-  _ = school.ida.put("/classes/{school.class}/trainees/{bo.id}", "")
-  answers = Answers { meaning: :stop, missing_word: :stop, reply: :go, is_shouted: false }
-  var phrases = List<ModelPhrase>()
-  for decks in [Set.of([0]), Set.of([1]), Set.of([0, 1])] {
-    shown = school.ida.post("/phrases", wording("First", answers)).body
-    phrases.push(ModelPhrase { ..successor([], answers, shown), decks })
+  ida = school.ida
+  var course = Course {
+    trainees: [school.ann, add_person("bo", "trainee")],
+    class_ids: [school.class, scene.new_class(ida, [])],
+    deck_ids: [new_deck(ida, []), new_deck(ida, [])],
+    enrolled: Set.of([(0, 0)]),
+    school,
   }
 
-  lessons = [0, 1].map(deck => {
-    ids = phrases.filter(phrase => phrase.decks.has(deck)).map(phrase => phrase.id)
-    scene.plan_lesson(school.ida, school.class, new_deck(school.ida, ids))
-  })
+  for (class, deck) in [(0, 0), (0, 1), (1, 0), (1, 1)] {
+    id = scene.plan_lesson(ida, course.class_ids[class], course.deck_ids[deck])
+    course.lessons.push(ModelLesson { id, class, deck })
+  }
 
-  var course = Course { trainees: [school.ann.client, bo.client], school, lessons, phrases }
-  for action in [Action.teach(0), :teach(1), :study(0, 0, :stop), :study(0, 1, :go)] {
+  answers = Answers { meaning: :stop, missing_word: :stop, reply: :go, is_shouted: false }
+  for _ in 0..3 {
+    shown = ida.post("/phrases", wording("First", answers)).body
+    course.phrases.push(successor([], answers, shown, none))
+  }
+
+  for (deck, phrase) in [(0, 0), (1, 1), (0, 2), (1, 2)] {
+    course.act(:include_or_remove(deck, phrase))
+  }
+
+  for lesson in 0..3 { course.act(:teach(lesson)) }
+  for action in [Action.enroll_or_withdraw(1, 1), :study(0, 0, :stop), :study(0, 1, :go)] {
     course.act(action)
   }
 
@@ -132,7 +168,7 @@ fn Course.take_phrase(edit self, pick: Pick) -> ModelPhrase {
 fn Course.follow_edit(edit self, before: [ModelPhrase], made: [Answers], reply: Reply) {
   var after = List<ModelPhrase>()
   for at, answers in made {
-    after.push(successor(before, answers, reply.json_at("phrases.{at}")))
+    after.push(successor(before, answers, reply.json_at("phrases.{at}"), reply.int_at("edit.id")))
   }
 
   @phrases.extend(after)
@@ -149,17 +185,54 @@ fn Course.follow_edit(edit self, before: [ModelPhrase], made: [Answers], reply: 
     == sorted_ids(old_cards.filter(source => not new_cards.any(card => card.carries_on(source))))
 
   var reopened = List<(Int, Int)>()
-  for lesson, id in @lessons {
-    if not untaught(after, lesson).is_empty() { reopened.push((@school.class, id)) }
+  for at, lesson in @lessons {
+    if not @untaught(after, at).is_empty() { reopened.push((@class_ids[lesson.class], lesson.id)) }
   }
 
   reported = outcome.at("lessons_to_revisit").items()
   expect reported.map(item => (item.at("class_id").int(), item.at("lesson_id").int())) == reopened
+
+  @replaced.extend(old_cards.filter(source => not new_cards.any(card => card.id == source.id)))
+  for edit lesson in @lessons { lesson.later_edit_ids.push(reply.int_at("edit.id")) }
 }
 
-fn untaught(phrases: [ModelPhrase], lesson: Int) -> List<ModelCard> {
-  cards_of(phrases.filter(phrase => phrase.decks.has(lesson)))
+fn Course.untaught(self, phrases: [ModelPhrase], lesson: Int) -> List<ModelCard> {
+  if not @lessons[lesson].is_taught { return [] }
+  cards_of(phrases.filter(phrase => phrase.decks.has(@lessons[lesson].deck)))
     .filter(card => not card.taught_in.has(lesson))
+}
+
+fn Course.cards_for(self, trainee: Int) -> List<ModelCard> {
+  attended = @lessons.filter(lesson => lesson.is_taught and @enrolled.has((lesson.class, trainee)))
+  cards_of(@phrases.filter(phrase => attended.any(lesson => phrase.decks.has(lesson.deck))))
+}
+
+fn ModelCard.counts_answer_to(self, id: Int) -> Bool { @id == id or @came_from.has(id) }
+
+fn Course.send_answer(edit self, trainee: Int, asked: ModelCard, typed: Word) {
+  marked = answer(@trainees[trainee].client, asked.id, typed.name)
+  if not @cards_for(trainee).any(card => card.counts_answer_to(asked.id)) {
+    expect marked.status() == if @replaced.any(card => card.id == asked.id) { 409 } else { 404 }
+    return
+  }
+
+  review = ModelReview {
+    id: marked.int_at("review.id"),
+    trainee,
+    at: moment(marked.text_at("review.reviewed_at")),
+    is_correct: typed == asked.answer,
+  }
+
+  for edit phrase in @phrases {
+    for edit card in phrase.cards {
+      if card.counts_answer_to(asked.id) { card.reviews.push(review) }
+    }
+  }
+
+  affected = @cards_for(trainee).filter(card => card.counts_answer_to(asked.id))
+  shown = json.parse(marked.body)
+  expect shown.at("schedules").items().map(item => (item.at("card_id").int(), schedule_in(item)))
+    == affected.sorted_by(card => card.id).map(card => (card.id, card.schedule(trainee)))
 }
 
 fn Course.act(edit self, action: Action) {
@@ -180,72 +253,131 @@ fn Course.act(edit self, action: Action) {
       @follow_edit([before], parts, @school.split(before.id, wordings.map(each => each[..])))
     }
     :study(trainee, pick, typed) => {
-      at = pick % @phrases.size
-      for edit card in @phrases[at].cards {
-        marked = answer(@trainees[trainee], card.id, typed.name)
-        card.reviews.push(ModelReview {
-          id: marked.int_at("review.id"),
-          trainee,
-          at: moment(marked.text_at("review.reviewed_at")),
-          is_correct: typed == card.answer,
-        })
-      }
+      for card in copy @phrases[pick % @phrases.size].cards { @send_answer(trainee, card, typed) }
+    }
+    :answer_replaced(trainee, how_far_back, typed) => if not @replaced.is_empty() {
+      @send_answer(trainee, @replaced.reversed()[Int(how_far_back) % @replaced.size], typed)
     }
     :wait_a_day => move_clock(day)
-    :teach(lesson) => {
-      expect @school.ida.post("/lessons/{@lessons[lesson]}/taught", "").status() == 200
+    :teach(at) => {
+      edit lesson = @lessons[at]
+      expect @school.ida.post("/lessons/{lesson.id}/taught", "").status() == 200
+      lesson.is_taught = true
+      lesson.later_edit_ids.clear()
       for edit phrase in @phrases {
-        if not phrase.decks.has(lesson) { continue }
-        for edit card in phrase.cards { _ = card.taught_in.add(lesson) }
+        for edit card in phrase.cards {
+          _ = card.taught_in.swap_remove(at)
+          if phrase.decks.has(lesson.deck) { _ = card.taught_in.add(at) }
+        }
       }
+    }
+    :include_or_remove(deck, pick) => {
+      at = pick % @phrases.size
+      path = "/decks/{@deck_ids[deck]}/phrases/{@phrases[at].id}"
+      toggle(@school.ida, path, edit @phrases[at].decks, deck)
+    }
+    :enroll_or_withdraw(class, trainee) => {
+      path = "/classes/{@class_ids[class]}/trainees/{@trainees[trainee].id}"
+      toggle(@school.ida, path, edit @enrolled, (class, trainee))
     }
   }
 }
 
-fn next_review(reviews: [ModelReview]) -> Moment? {
-  var due: Moment? = none, days = 1
-  for review in reviews {
+fn toggle<T: Key + Copy>(instructor: TestClient, path: Str, edit members: Set<T>, member: T) {
+  from member
+
+  if members.has(member) {
+    _ = members.swap_remove(member)
+    expect instructor.delete(path).status() == 204
+  } else {
+    _ = members.add(member)
+    expect instructor.put(path, "").status() == 204
+  }
+}
+
+fn ModelCard.history(self, trainee: Int) -> List<ModelReview> {
+  @reviews.filter(review => review.trainee == trainee)
+}
+
+// Returns the level and the due time.
+fn ModelCard.schedule(self, trainee: Int) -> (Int, Moment)? {
+  var due: Moment? = none, days = 1, level = 0
+  for review in @history(trainee) {
     if not review.is_correct {
       due = review.at + 10m
       days = 1
+      level = 0
     } else if review.at >= (due else review.at) {
       due = review.at + day * days
       days = min(days * 2, 64)
+      level = min(level + 1, 7)
     }
   }
 
-  due
+  (level, try due)
+}
+
+fn schedule_in(item: json.Node) -> (Int, Moment)? {
+  (try item.at("level").opt_int(), moment(item.at("due_at").text()))
 }
 
 fn moment(text: Str) -> Moment { time.parse(text) else panic("the server sent a bad time") }
 
 fn sorted_ints(list: json.Node) -> List<Int> { list.items().map(item => item.int()).sorted() }
 
-fn ids_at(reply: Reply, list: Str) -> List<Int> {
-  json.parse(reply.body).at(list).items().map(item => item.at("id").int())
+// Returns what `read_item` makes of each item, on all of a list's pages.
+fn list_all<T: Owned>(client: TestClient, path: Str, read_item: fn(json.Node) -> T) -> List<T> {
+  var found = List<T>(), after = ""
+  loop {
+    page = json.parse(client.get("{path}?after={after}").body)
+    for item in page.at("items").items() { found.push(read_item(item)) }
+    after = page.at("next").opt_text() else return found
+  }
+}
+
+fn Course.compare_cards(self, trainee: Int) {
+  client = @trainees[trainee].client
+  cards = @cards_for(trainee).sorted_by(card => card.id)
+  listed = list_all(client, "/cards", item => (item.at("id").int(), schedule_in(item)))
+  expect listed.sorted_by(item => item.0) == cards.map(card => (card.id, card.schedule(trainee)))
+  for card in cards {
+    shown = json.parse(client.get("/cards/{card.id}/reviews").body)
+    expect shown.at("reviews")
+        .items()
+        .map(item => (item.at("id").int(), item.at("is_correct").bool()))
+      == card.history(trainee).map(review => (review.id, review.is_correct))
+  }
+}
+
+data ModelRevisit { lesson_id: Int, untaught_cards: Int, edit_ids: List<Int> }
+
+fn Course.compare_revisits(self, class: Int) {
+  var expected = List<ModelRevisit>()
+  for at, lesson in @lessons {
+    if lesson.class != class { continue }
+    missing = @untaught(@phrases, at)
+    expect list_all(@school.ida, "/lessons/{lesson.id}/untaught-cards", item => item.at("id").int())
+      == sorted_ids(missing)
+    if missing.is_empty() { continue }
+    expected.push(ModelRevisit {
+      lesson_id: lesson.id,
+      untaught_cards: missing.size,
+      edit_ids: lesson.later_edit_ids.filter(id => missing.any(card => card.edit_ids.has(id))),
+    })
+  }
+
+  listed = list_all(@school.ida, "/classes/{@class_ids[class]}/revisits", item => ModelRevisit {
+    lesson_id: item.at("id").int(),
+    untaught_cards: item.at("untaught_cards").int(),
+    edit_ids: item.at("edits").items().map(made => made.at("id").int()),
+  })
+
+  expect listed == expected
 }
 
 fn Course.compare(self) {
-  cards = cards_of(@phrases)
-  for trainee, client in @trainees {
-    listed = client.get("/cards")
-    expect ids_at(listed, "items").sorted() == sorted_ids(cards)
-    for item in json.parse(listed.body).at("items").items() {
-      card = cards.first_where(each => each.id == item.at("id").int()) else panic("it's listed")
-      own = card.reviews.filter(review => review.trainee == trainee)
-      expect ids_at(client.get("/cards/{card.id}/reviews"), "reviews") == own.map(each => each.id)
-      expect item.at("due_at").opt_text().map(text => moment(text)) == next_review(own)
-    }
-  }
-
-  var to_revisit = List<Int>()
-  for lesson, id in @lessons {
-    missing = sorted_ids(untaught(@phrases, lesson))
-    expect ids_at(@school.ida.get("/lessons/{id}/untaught-cards"), "items") == missing
-    if not missing.is_empty() { to_revisit.push(id) }
-  }
-
-  expect ids_at(@school.ida.get("/classes/{@school.class}/revisits"), "items") == to_revisit
+  for trainee in 0..@trainees.size { @compare_cards(trainee) }
+  for class in 0..@class_ids.size { @compare_revisits(class) }
 }
 
 test "the server agrees with a plain model" (actions: Actions) {
@@ -254,5 +386,49 @@ test "the server agrees with a plain model" (actions: Actions) {
     var course = new_course()
     for action in actions { course.act(action) }
     course.compare()
+  })
+}
+
+// ## Long courses
+// The courses above are few and short. In these, most answers are right and most edits keep most
+// cards, so that a history passes through many edits.
+
+fn draw_word(edit rng: random.Rng) -> Word {
+  if rng.chance(0.85) { :stop } else { :go }
+}
+
+fn draw_answers(edit rng: random.Rng) -> Answers {
+  Answers {
+    meaning: draw_word(edit rng),
+    missing_word: if rng.chance(0.8) { draw_word(edit rng) } else { none },
+    reply: if rng.chance(0.5) { draw_word(edit rng) } else { none },
+    is_shouted: rng.chance(0.5),
+  }
+}
+
+fn draw_action(edit rng: random.Rng) -> Action {
+  (pick, one_of_two, several) = (rng.below(6), rng.below(2), rng.between(2, 4))
+  match rng.below(16) {
+    0..=1 => :fix(pick, draw_answers(edit rng))
+    2..=3 => :merge(pick, several, draw_answers(edit rng))
+    4..=5 => :split(pick, several, arrays.map([0; 4], _ => draw_answers(edit rng)))
+    6..=8 => :study(one_of_two, pick, draw_word(edit rng))
+    9..=10 => :answer_replaced(one_of_two, u8(rng.below(20)), draw_word(edit rng))
+    11..=12 => :wait_a_day
+    13 => :teach(rng.below(4))
+    14 => :include_or_remove(one_of_two, pick)
+    else => :enroll_or_withdraw(rng.below(2), one_of_two)
+  }
+}
+
+test "the server agrees with the model throughout a long course" {
+  set_time_limit(5m)
+  seed = each(0..12)
+  with_server(() => {
+    var course = new_course(), rng = random.new(u64(seed))
+    for _ in 0..4 {
+      for _ in 0..15 { course.act(draw_action(edit rng)) }
+      course.compare()
+    }
   })
 }

@@ -10,8 +10,23 @@ data Sign { gap: Gap, char: Char }
 pub fn are_same(a: Str, b: Str) -> Bool {
   claim if a == b { result }
 
+  // A change of case makes no difference, and nor does adding, dropping or changing punctuation.
+  claim if unicode.name_key(a) == unicode.name_key(b) { result }
+  claim if unpunctuated(folded(a)) == unpunctuated(folded(b)) { result }
+
   // No change to a letter or a digit is ever overlooked.
   claim if result { spelling(folded(a)) == spelling(folded(b)) }
+
+  // Nor is one to a symbol, or to a mark in a number.
+  claim if result {
+    outline(unpunctuated(folded(a))).map(each => each.1)
+      == outline(unpunctuated(folded(b))).map(each => each.1)
+  }
+
+  // With no punctuation to stand for a space, the words have to begin in the same places too.
+  claim if result and is_unpunctuated(folded(a)) and is_unpunctuated(folded(b)) {
+    outline(unpunctuated(folded(a))) == outline(unpunctuated(folded(b)))
+  }
 
   (left, right) = (signs(folded(a)), signs(folded(b)))
   if left.map(sign => sign.char) != right.map(sign => sign.char) { return false }
@@ -28,7 +43,7 @@ pub fn has_content(answer: Str) -> Bool { not signs(folded(answer)).is_empty() }
 // "take-off" is both "takeoff" and "take off", but "a part" isn't "apart".
 fn can_swap(a: Gap, b: Gap) -> Bool { a == b or a == :punctuation or b == :punctuation }
 
-fn folded(text: Str) -> List<Char> { unicode.name_key(text).char_list() }
+pub fn folded(text: Str) -> List<Char> { unicode.name_key(text).char_list() }
 
 spec fn spelling(chars: [Char]) -> [Char] { chars.filter(char => is_letter_or_digit(char)) }
 
@@ -37,11 +52,21 @@ fn is_letter_or_digit(char: Char) -> Bool { unicode.is_letter(char) or unicode.i
 // Returns the characters that count. Whatever comes before the first is ignored.
 fn signs(chars: [Char]) -> List<Sign> {
   claim spelling(result.map(sign => sign.char)) == spelling(chars)
+  claim result.map(sign => (sign.gap == :space, sign.char)) == outline(unpunctuated(chars))
+  claim if is_unpunctuated(chars) {
+    every sign in result { sign.gap != :punctuation }
+  }
 
   var found = List<Sign>(), gap = Gap.nothing
   for at, char in chars {
     invariant spelling(found.map(sign => sign.char)) == spelling(chars[..at])
+    invariant found.map(sign => (sign.gap == :space, sign.char)) == outline(kept_before(chars, at))
+    invariant (gap == :space) == ends_in_space(kept_before(chars, at))
+    invariant if is_unpunctuated(chars) {
+      gap != :punctuation and every sign in found { sign.gap != :punctuation }
+    }
 
+    proof space_is_nothing_else(char)
     if counts(chars, at) {
       found.push(Sign {
         gap: if found.is_empty() { :nothing } else { gap },
@@ -66,6 +91,10 @@ fn counts(chars: [Char], at: Int) -> Bool {
 }
 
 pub fn is_punctuation(char: Char) -> Bool {
+  claim if char is '.' | ',' | ';' | ':' | '!' | '?' | '-' | '—' | '/' | '(' | ')' { result }
+  claim if char is '\'' | '"' | '‘' | '’' | '“' | '”' { result }
+  claim if char is '%' | '&' | '#' | '@' | '+' | '<' | '=' | '>' | '°' { not result }
+
   // Unicode calls these punctuation, but they stand for words.
   if char is '%' | '&' | '#' | '@' { return false }
 
@@ -80,6 +109,18 @@ fn is_dash(char: Char) -> Bool {
 
 // 118.5 isn't 11.85, 1/2 isn't 12 and -5 isn't 5. But 1,000 is 1000, and FL-350 is FL350.
 fn is_part_of_number(chars: [Char], at: Int) -> Bool {
+  // Only a mark that leads into a digit can be.
+  claim if result {
+    is_digit_at(chars, at + 1) or (chars.get(at + 1) == some('.') and is_digit_at(chars, at + 2))
+  }
+
+  claim if is_digit_at(chars, at - 1) and is_digit_at(chars, at + 1) and chars[at] != ',' { result }
+  claim if (at == 0 or chars[at - 1] == ' ')
+      and chars[at] is '-' | '.'
+      and is_digit_at(chars, at + 1) {
+    result
+  }
+
   mark = chars[at]
   if is_digit_at(chars, at - 1) {
     return is_digit_at(chars, at + 1) and not is_thousands_comma(chars, at)
@@ -106,4 +147,41 @@ fn is_thousands_comma(chars: [Char], at: Int) -> Bool {
   chars[at] == ','
     and [1, 2, 3].all(ahead => is_digit_at(chars, at + ahead))
     and not is_digit_at(chars, at + 4)
+}
+
+// ## The claims' terms
+
+spec fn is_ignored_mark(chars: [Char], at: Int) -> Bool {
+  chars.get(at) is some(char)
+    and is_punctuation(char)
+    and not is_letter_or_digit(char)
+    and not is_part_of_number(chars, at)
+}
+
+spec fn is_unpunctuated(chars: [Char]) -> Bool {
+  every at in 0..chars.size { not is_ignored_mark(chars, at) }
+}
+
+// The text without its punctuation, apart from the marks in its numbers.
+pub spec fn unpunctuated(chars: [Char]) -> [Char] { kept_before(chars, chars.size) }
+
+spec fn kept_before(chars: [Char], end: Int) -> [Char] {
+  if end <= 0 or end > chars.size { return [] }
+  if is_ignored_mark(chars, end - 1) { return kept_before(chars, end - 1) }
+  kept_before(chars, end - 1) + [chars[end - 1]]
+}
+
+// Each character but the spaces, and whether a space parts it from the last. All dashes are alike.
+spec fn outline(chars: [Char]) -> [(Bool, Char)] {
+  last = chars.last() else return []
+  rest = chars[..chars.size - 1]
+  if last.is_space() { return outline(rest) }
+  outline(rest)
+    + [(ends_in_space(rest) and outline(rest).size > 0, if is_dash(last) { '-' } else { last })]
+}
+
+spec fn ends_in_space(chars: [Char]) -> Bool { chars.last() is some(last) and last.is_space() }
+
+proof fn space_is_nothing_else(char: Char) {
+  claim if char.is_space() { not is_letter_or_digit(char) and not is_punctuation(char) }
 }

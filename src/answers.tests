@@ -70,3 +70,29 @@ fn sentence(words: [(Word, Mark)]) -> Text {
 test "the order of two answers doesn't matter" (a: Text, b: Text) {
   expect are_same(a, b) == are_same(b, a)
 }
+
+// The claims take case folding on trust.
+test "every letter is the same answer in each of its cases" {
+  for code in 0..0x2_0000 {
+    char = Char.of(u32(code)) else continue
+    for other in [unicode.upper_char(char), unicode.lower_char(char), unicode.title_char(char)] {
+      if other == char { continue }
+
+      // Turkish has these as letters of their own, where other languages pair i with I.
+      expect are_same("a{char}", "A{other}") == (char is not 'ı' | 'İ')
+    }
+  }
+}
+
+test "punctuation stands for a space or for nothing, wherever it comes" {
+  (joined, parted) = ([""], [" ", "  ", "\t", "\u{a0}", ", ", " - ", " “"])
+  gaps = joined[..] + parted[..] + ["-", "'", "...", "—"][..]
+  for a in gaps {
+    for b in gaps {
+      differ = (joined.has(a) and parted.has(b)) or (parted.has(a) and joined.has(b))
+      expect are_same("go{a}round now", "go{b}round now") == not differ
+      expect are_same("go-round{a}now", "go round{b}now") == not differ
+      expect are_same("{a}go{b}", "{b}go{a}")
+    }
+  }
+}

@@ -19,6 +19,15 @@ pub fn predecessors(before: [StoredCard], new: Card) -> List<Int> {
     }
   }
 
+  // So a change of case or punctuation alone keeps a history.
+  claim every card in before {
+    if card.kind == new.kind
+        and answers.unpunctuated(answers.folded(card.answer))
+          == answers.unpunctuated(answers.folded(new.answer)) {
+      result.has(card.id.value)
+    }
+  }
+
   before
     .filter(card => card.kind == new.kind and answers.are_same(card.answer, new.answer))
     .map(card => card.id.value)

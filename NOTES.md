@@ -4,14 +4,17 @@
 - **Is the point in 118.5 punctuation?** If it were, correcting a frequency to 11.85 would keep the
   card's history, and a trainee who typed 1185 would be marked right. So a mark that's part of a
   number counts as part of the answer. The cost is that changing 7-7-0-0 to 7700 starts a card afresh.
+- **May two small edits change an answer?** "a part" to "a-part" to "apart" changes only punctuation
+  each time, yet ends at another answer, so the halves of rule 1 disagree. The safer half wins, and the
+  second edit starts the card afresh. The cost is that "take off" to "take-off" to "takeoff" does too.
 - **Should undoing an edit bring a history back?** It doesn't. Changing an answer back is another
   change, so the card starts afresh again. The old reviews are still stored.
 - **Does each half of a split phrase get the history?** Yes, for each card whose answer is unchanged.
   From then on the two histories grow apart.
 
 ## Rules that must always hold
-1. My history stays with a card whose answer is unchanged apart from case and punctuation, and never
-   counts toward a card with another answer.
+1. My history stays with a card whose answer is unchanged, apart from case and punctuation, from each
+   that it has had. It never counts toward a card with another answer, however many edits lead there.
 2. A merged history has each of my reviews once, in time order.
 3. I have one schedule for a card, however many decks include it, and it's always what the spacing
    rule makes of that card's history, even if I answer while an instructor is editing.

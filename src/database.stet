@@ -145,5 +145,16 @@ pub Migrations is db.Schema {
         create index lessons_by_deck on lesson (deck_id)
         """,
     ),
+    // An older build wouldn't record these, so it mustn't start.
+    db.step(
+      "add_earlier_answers",
+      """
+        alter table card add earlier_answers text[] not null default array[]::text[];
+        update card set earlier_answers = array(
+          select distinct source.answer from card_source join card source on source.id = source_id
+          where card_id = card.id and source.answer <> card.answer)
+        where made_by is not null
+        """,
+    ).block_rollback(),
   ]
 }

@@ -10,10 +10,10 @@ import server/verbs { Verbs }
 import ./access { Editor, Instructor }
 import ./answers
 import ./cards { Wording }
-import ./phrases { InDeck, PhraseView, StoredCard }
+import ./phrases { InDeck, PhraseView }
 import ./progress
 import ./revisits { LessonInClass }
-import ./survival
+import ./survival { OldCard }
 
 pub fn add_routes(edit router: http.Router<Text>) {
   router.change("PATCH /phrases/:id", fix)
@@ -48,21 +48,22 @@ Outcome is Json { made as "edit" }
 // The phrase keeps its id, and so does each card that survives.
 fn fix(editor: Editor, edit tx: Tx, id: Int, patch: http.Patch<Wording>) -> Outcome {
   wording = patch.applied_to(phrases.find_current(editor.instructor, edit tx, id).wording)
-  before = phrases.current_cards(editor.instructor, edit tx, [id])
-  after =
-    phrases.cards_for(wording).map(card => (card, survival.predecessors(before, card).first()))
+  before = old_cards(editor, edit tx, [id])
+  after = phrases.cards_for(wording).map(card => (card, survival.inheritance(before, card)))
 
   made = record(editor, edit tx, :fix)
   phrases.reword(editor, edit tx, id, wording)
-  ended = before.filter(card => not after.any(((_, kept)) => kept == card.id.value))
+  ended =
+    before.filter(card => not after.any(((_, inherited)) => inherited.from_card_ids.has(card.id)))
   retire(editor, edit tx, made, ended)
-  progress.drop_schedules(editor, edit tx, ended.map(card => card.id.value))
+  progress.drop_schedules(editor, edit tx, ended.map(card => card.id))
 
   var histories = List<Descent>()
-  for (card, kept) in after {
-    if kept is some(card_id) {
+  for (card, inherited) in after {
+    if inherited.from_card_ids.first() is some(card_id) {
       tx.must_change("""
-        update {editor.cards()} set prompt = {card.prompt}, answer = {card.answer}
+        update {editor.cards()} set prompt = {card.prompt}, answer = {card.answer},
+          earlier_answers = {inherited.earlier_answers}::text[]
         where id = {card_id}
         """)
       histories.push(Descent { card_id, from_card_ids: [card_id] })
@@ -110,7 +111,7 @@ fn replace_phrases(
   wordings: [Wording],
 ) -> Outcome {
   for id in old_ids { _ = phrases.find_current(editor.instructor, edit tx, id) }
-  before = phrases.current_cards(editor.instructor, edit tx, old_ids)
+  before = old_cards(editor, edit tx, old_ids)
 
   made = record(editor, edit tx, kind)
   tx.execute("update {editor.phrases()} set retired_by = {made.id} where id = any({old_ids})")
@@ -121,9 +122,10 @@ fn replace_phrases(
     id = phrases.insert(editor, edit tx, wording, made_by: made.id)
     new_ids.push(id)
     for card in phrases.cards_for(wording) {
+      inherited = survival.inheritance(before, card)
       descent = Descent {
-        card_id: phrases.insert_card(editor, edit tx, id, card, made_by: made.id),
-        from_card_ids: survival.predecessors(before, card),
+        card_id: phrases.insert_card(editor, edit tx, id, card, made.id, inherited.earlier_answers),
+        from_card_ids: inherited.from_card_ids,
       }
 
       inherit(editor, edit tx, descent)
@@ -131,9 +133,16 @@ fn replace_phrases(
     }
   }
 
-  progress.drop_schedules(editor, edit tx, before.map(card => card.id.value))
+  progress.drop_schedules(editor, edit tx, before.map(card => card.id))
   replace_in_decks(editor, edit tx, old_ids, new_ids)
   outcome(editor.instructor, edit tx, made, new_ids, before, histories)
+}
+
+fn old_cards(editor: Editor, edit tx: Tx, phrase_ids: [Int]) -> List<OldCard> {
+  tx.all<OldCard>("""
+    select * from {editor.cards()} where phrase_id = any({phrase_ids}) and retired_by is null
+    order by phrase_id, kind
+    """)
 }
 
 data CardSource is Row { card_id: Int, source_id: Int }
@@ -176,8 +185,8 @@ fn record(editor: Editor, edit tx: Tx, kind: EditKind) -> Edit {
 }
 
 // A retired card keeps its reviews.
-fn retire(editor: Editor, edit tx: Tx, made: Edit, retired: [StoredCard]) {
-  ids = retired.map(card => card.id.value)
+fn retire(editor: Editor, edit tx: Tx, made: Edit, retired: [OldCard]) {
+  ids = retired.map(card => card.id)
   tx.execute("update {editor.cards()} set retired_by = {made.id} where id = any({ids})")
 }
 
@@ -186,7 +195,7 @@ fn outcome(
   edit tx: Tx,
   made: Edit,
   phrase_ids: [Int],
-  before: [StoredCard],
+  before: [OldCard],
   histories: [Descent],
 ) -> Outcome {
   Outcome {
@@ -194,7 +203,7 @@ fn outcome(
     phrases: phrase_ids.map(id => phrases.show(instructor, edit tx, id)),
     histories,
     ended_card_ids: before
-      .map(card => card.id.value)
+      .map(card => card.id)
       .filter(id => not histories.any(descent => descent.from_card_ids.has(id))),
     lessons_to_revisit: revisits.lessons_missing(
       instructor,

@@ -200,6 +200,42 @@ test "a split needs parts that can be told apart, and is all or nothing" {
   })
 }
 
+fn meaning_of(meaning: Str) -> Text {
+  json.object().put("text", "Piece").put("meaning", meaning).finish()
+}
+
+// Gives a phrase this meaning by an edit of this kind.
+fn reword_by(school: scene.School, kind: EditKind, id: Int, meaning: Str) -> scenarios.Reply {
+  wording = meaning_of(meaning)
+  match kind {
+    :fix => school.ida.patch("/phrases/{id}", wording)
+    :merge => school.merge([school.ida.post("/phrases", hold).int_at("id"), id], wording)
+    :split => school.split(id, [wording, hold])
+  }
+}
+
+test "small edits don't carry a history to another answer" {
+  (second, last) = (each(EditKind.all), each(EditKind.all))
+  with_server(() => {
+    school = new_school()
+    for (meaning, is_kept) in [("apart", false), ("A part!", true)] {
+      (ann, taught) = (school.ann.client, school.teach(meaning_of("a part")))
+      _ = answer(ann, taught.card("meaning"), "a part")
+      var id = taught.id
+      for (kind, between) in [(second, "a-part"), (EditKind.fix, "A-part")] {
+        edited = reword_by(school, kind, id, between)
+        expect marks(ann, edited.int_at("phrases.0.cards.0.id")) == [true]
+        id = edited.int_at("phrases.0.id")
+      }
+
+      card = reword_by(school, last, id, meaning).int_at("phrases.0.cards.0.id")
+      expect marks(ann, card).size == if is_kept { 1 } else { 0 }
+      expect school.ida.get("/lessons/{taught.lesson}/untaught-cards").contains(meaning)
+        == not is_kept
+    }
+  })
+}
+
 test "an answer that races a merge is in the merged history and its schedule" {
   with_server(() => {
     school = new_school()

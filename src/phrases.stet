@@ -79,17 +79,19 @@ pub fn insert_card(
   phrase_id: Int,
   card: Card,
   made_by: Int? = none,
+  earlier_answers: [Text] = [],
 ) -> Int {
   id = row.required(tx.execute_one<Int>("""
-    insert into {editor.cards()} (phrase_id, kind, prompt, answer, made_by)
-    values ({phrase_id}, {card.kind}, {card.prompt}, {card.answer}, {made_by})
+    insert into {editor.cards()} (phrase_id, kind, prompt, answer, made_by, earlier_answers)
+    values ({phrase_id}, {card.kind}, {card.prompt}, {card.answer}, {made_by},
+      {earlier_answers}::text[])
     returning id
     """))
   tx.execute("insert into {editor.card_sources()} (card_id, source_id) values ({id}, {id})")
   id
 }
 
-pub fn current_cards(instructor: Instructor, edit tx: Tx, phrase_ids: [Int]) -> List<StoredCard> {
+fn current_cards(instructor: Instructor, edit tx: Tx, phrase_ids: [Int]) -> List<StoredCard> {
   tx.all<StoredCard>("""
     select * from {access.cards(instructor)} where phrase_id = any({phrase_ids}) and retired_by is null
     order by phrase_id, kind

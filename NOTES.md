@@ -33,7 +33,9 @@
 
 **Phrases and edits**
 - Each field of a wording has up to 300 characters, and more than punctuation. A name has up to 100.
-- The missing word is one whole word of the text, and every use of it is blanked.
+- The missing word is one whole word of the text, as spaces divide it. Every use of it in the text is
+  blanked, even one that only punctuation sets apart, as in "mayday,mayday" or "pilot's", or one with a
+  space for its hyphen. Part of a number isn't a use. The context is shown as it's written.
 - A history only passes between cards of the same kind. Changing just a prompt keeps it.
 - A fix keeps the ids of the phrase and its surviving cards. A merge or a split makes new ones, in
   every deck that had an old phrase. The old phrase then shows `replaced_by`, and editing it gets 409.

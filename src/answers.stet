@@ -40,6 +40,14 @@ pub fn are_same(a: Str, b: Str) -> Bool {
 // An answer of punctuation alone would be the same as an empty one.
 pub fn has_content(answer: Str) -> Bool { not signs(folded(answer)).is_empty() }
 
+// Answers that are the same have the same length, so this is a quick way to rule one out.
+pub fn length(answer: Str) -> Int { signs(folded(answer)).size }
+
+// A word may end at a space or a mark, but not inside a number such as 118.5 or 1,000.
+pub fn is_between_words(chars: [Char], at: Int) -> Bool {
+  not counts(chars, at) and not (is_digit_at(chars, at - 1) and is_thousands_comma(chars, at))
+}
+
 // "take-off" is both "takeoff" and "take off", but "a part" isn't "apart".
 fn can_swap(a: Gap, b: Gap) -> Bool { a == b or a == :punctuation or b == :punctuation }
 

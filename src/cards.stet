@@ -1,8 +1,8 @@
 // The cards that a phrase's wording produces.
 import json { Json }
 import sql { Row }
-import unicode
 import ./answers
+import ./blanks { blank_out }
 
 pub type Line = Text
   where it.char_count() <= 300 and answers.has_content(it),
@@ -22,10 +22,6 @@ pub Kind is Row
 
 pub data Card is Json, Row { kind: Kind, prompt: Text, answer: Text }
 
-pub data WordNotInText {}
-
-const blank: Str = "____"
-
 // A phrase always has a card for its meaning. It has the others if its wording gives their answers.
 pub fn produced_by(wording: Wording) -> List<Card> {
   var cards: List<Card> = [Card { kind: :meaning, prompt: wording.text, answer: wording.meaning }]
@@ -38,18 +34,4 @@ pub fn produced_by(wording: Wording) -> List<Card> {
   }
 
   cards
-}
-
-// Every use of the word is blanked, or one would give another away.
-fn blank_out(text: Str, missing_word: Str) -> Text {
-  words = unicode.words(text)
-  if not words.any(word => answers.are_same(word, missing_word)) { fail WordNotInText {} }
-  words
-    .map(word => {
-      if not answers.are_same(word, missing_word) { return "{word}" }
-      (opening, _) = unicode.split_prefix_where(word, answers.is_punctuation)
-      (_, closing) = unicode.split_suffix_where(word, answers.is_punctuation)
-      "{opening}{blank}{closing}"
-    })
-    .join(" ")
 }

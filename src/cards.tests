@@ -8,9 +8,3 @@ test "a phrase has a card for each answer that it gives" {
     Card { kind: :reply, prompt: "Line up and wait", answer: "Lining up" },
   ]
 }
-
-expect blank_out("Cleared for take-off.", "TAKEOFF") == "Cleared for ____."
-expect blank_out("Stop immediately, “stop”!", "stop") == "____ immediately, “____”!"
-expect blank_out("Hold at the threshold", "hold") == "____ at the threshold"
-expect blank_out("Cross the threshold", "hold") fails WordNotInText {}
-expect blank_out("Hold short", "hold short") fails WordNotInText {}

@@ -1,0 +1,67 @@
+// Makes a missing-word card's prompt. Every use of the word is blanked, or one would give another
+// away.
+import unicode
+import ./answers { are_same }
+
+pub data WordNotInText {}
+
+const blank: Str = "____"
+
+pub fn blank_out(text: Str, missing_word: Str) -> Text {
+  words = unicode.words(text)
+  if not words.any(word => are_same(word, missing_word)) { fail WordNotInText {} }
+  hide_uses(pieces_of(words.join(" ")), missing_word).join("")
+}
+
+// Cuts a text into its words and what lies between them. "take-off" is three pieces.
+fn pieces_of(text: Str) -> List<Text> {
+  chars = text.char_list()
+  var pieces = List<Text>()
+  for at, char in chars {
+    if at == 0 or answers.is_between_words(chars, at) != answers.is_between_words(chars, at - 1) {
+      pieces.push("")
+    }
+
+    pieces[pieces.size - 1].push_char(char)
+  }
+
+  pieces
+}
+
+fn hide_uses(pieces: [Text], word: Str) -> List<Text> {
+  // No piece that's still shown is the missing word.
+  claim every piece in result {
+    piece == blank or (pieces.has(piece) and not are_same(piece, word))
+  }
+
+  (lengths, wanted) = (pieces.map(piece => answers.length(piece)), answers.length(word))
+  var shown = List<Text>(), at = 0
+  while at < pieces.size {
+    if are_same(pieces[at], word) {
+      shown.push(blank)
+      at += 1
+    } else if count_adding_up_to(lengths[at..], wanted) is some(count)
+        and are_same(pieces[at..at + count].join(""), word) {
+      shown.push(blank)
+      at += count
+    } else {
+      shown.push(pieces[at])
+      at += 1
+    }
+  }
+
+  shown
+}
+
+// A use may take several pieces, as "take off" does. Only a run of the word's length can be one,
+// and comparing every other run too would make a long text slow.
+fn count_adding_up_to(lengths: [Int], wanted: Int) -> Int? {
+  if lengths.first() == some(0) { return none }  // What comes before a use is left showing.
+  var total = 0
+  for at, length in lengths {
+    total += length
+    if total == wanted { return at + 1 }
+  }
+
+  none
+}

@@ -1,0 +1,68 @@
+test blank_out {
+  "Cleared for take-off.", "TAKEOFF"                    => "Cleared for ____."
+  "Stop immediately, “stop”!", "stop"                   => "____ immediately, “____”!"
+  "Hold at the threshold", "hold"                       => "____ at the threshold"
+  "Mayday,mayday, mayday", "mayday"                     => "____,____, ____"
+  "Mayday—mayday/MAYDAY...  mayday", "mayday"           => "____—____/____... ____"
+  "Pan-pan, pan pan,panpan", "pan-pan"                  => "____, ____,____"
+  "The pilot's call, pilot", "pilot"                    => "The ____'s call, ____"
+  "Take-off, then take the left", "take-off"            => "____, then take the left"
+  "Gate 1, then 1,000 feet on 118.1 at -1", "1"         => "Gate ____, then 1,000 feet on 118.1 at -1"
+  "Climb to 1,000.", "1000"                             => "Climb to ____."
+  "Temperature -5, wind 5", "-5"                        => "Temperature ____, wind 5"
+  "DÉGAGÉ,de\u{301}gage\u{301} dégagé degage", "dégagé" => "____,____ ____ degage"
+}
+
+expect blank_out("Cross the threshold", "hold") fails WordNotInText {}
+expect blank_out("Hold short", "hold short") fails WordNotInText {}
+expect blank_out("Don't cross", "t") fails WordNotInText {}
+
+table Word | text: Str    | is_use: Bool {
+  plain    | "takeoff"    | true
+  hyphened | "TAKE-OFF"   | true
+  spaced   | "Take off"   | true
+  longer   | "takeoffs"   | false
+  ending   | "intake-off" | false
+  half     | "take"       | false
+  other    | "landing"    | false
+}
+
+table Between | text: Str {
+  space       | " "
+  comma       | ","
+  both        | ", "
+  slash       | "/"
+  dash        | "—"
+  dots        | "..."
+  quotes      | "” “"
+}
+
+test "every use is blanked and all else is left, whatever stands between the words" (
+  rest: List<(Word, Between)>,
+) {
+  var text = "Takeoff ", prompt = "____ "
+  for (word, between) in rest {
+    text.add("{word.text}{between.text}")
+    prompt.add("{if word.is_use { "____" } else { word.text }}{between.text}")
+  }
+
+  expect blank_out("{text}now", "take-off") == "{prompt}now"
+}
+
+test "any word that's accepted is blanked" (text: Text) {
+  expect pieces_of(text).join("") == text
+  for word in unicode.words(text) {
+    if answers.has_content(word) { expect not answers.has_content(blank_out(word, word)) }
+  }
+}
+
+test "any short mix of marks and digits is blanked" {
+  chars = ["", "a", "1", "000", "-", ".", ",", "\u{301}"]
+  pairs = chars.flat_map(first => chars.map(second => "{first}{second}"))
+  for start in pairs {
+    for end in pairs {
+      word = "{start}{end}"
+      if answers.has_content(word) { expect not answers.has_content(blank_out(word, word)) }
+    }
+  }
+}

@@ -156,5 +156,52 @@ pub Migrations is db.Schema {
         where made_by is not null
         """,
     ).block_rollback(),
+    db_rules.on_update("source_is_final", "card_source", "false"),
+    db_rules.on_delete("source_is_kept", "card_source", "false"),
+    db_rules.on_insert(
+      "card_is_its_own_source",
+      "card",
+      "exists (select 1 from card_source where card_id = new.id and source_id = new.id)",
+    ),
+    db_rules.on_update(
+      "card_keeps_its_past",
+      "card",
+      """
+        old.retired_by is null and new.kind = old.kind
+          and (new.earlier_answers || new.answer) @> (old.earlier_answers || old.answer)
+        """,
+    ),
+    db.step("index_cards_by_edit", "create index cards_by_edit on card (retired_by)"),
+    // A card's other sources are exactly those of its predecessors. The database can't compare
+    // answers, but a card remembers those that matched. So its predecessors are the cards of its
+    // kind that its edit retired, and whose answers it remembers.
+    db_rules.on_insert(
+      "card_has_every_source",
+      "card",
+      """
+        not exists (
+          select 1 from card predecessor join card_source theirs on theirs.card_id = predecessor.id
+          where predecessor.retired_by = new.made_by and predecessor.kind = new.kind
+            and (new.earlier_answers || new.answer)
+              @> (predecessor.earlier_answers || predecessor.answer)
+            and not exists (
+              select 1 from card_source own
+              where own.card_id = new.id and own.source_id = theirs.source_id))
+        """,
+    ),
+    db_rules.on_insert(
+      "source_is_inherited",
+      "card_source",
+      """
+        new.source_id = new.card_id or exists (
+          select 1 from card heir
+          join card predecessor on predecessor.retired_by = heir.made_by
+          join card_source theirs on theirs.card_id = predecessor.id
+          where heir.id = new.card_id and theirs.source_id = new.source_id
+            and predecessor.kind = heir.kind
+            and (heir.earlier_answers || heir.answer)
+              @> (predecessor.earlier_answers || predecessor.answer))
+        """,
+    ),
   ]
 }

@@ -25,6 +25,57 @@ test "the database refuses writes that would corrupt a history, whoever sends th
   })
 }
 
+// Sends the statement as another program might, and returns why it was refused.
+fn refusal(statement: sql.Statement) -> Text {
+  with db.Pool = db.new_pool(), db.Db = test_db.of_scene() {
+    _ = db.execute(statement) catch e { return "{e}" }
+  }
+
+  "it was accepted"
+}
+
+const roger: Str = `{"text":"Roger","meaning":"Out","reply":"Out"}`
+const over: Str = `{"text":"Over","meaning":"Go on"}`
+
+test "the database refuses a card whose sources aren't just those of its predecessors" {
+  with_server(() => {
+    // Card 5 carries on 1 and 4. Card 2 is of another kind, and 3 has another answer.
+    school = new_school()
+    out = `{"text":"Out","meaning":"Out"}`
+    _ = school.merge([roger, over, out].map(wording => school.teach(wording).id), out)
+    expect refusal("insert into card_source values (5, 2)").contains("source_is_inherited")
+    expect refusal("insert into card_source values (5, 3)").contains("source_is_inherited")
+    expect refusal("delete from card_source where source_id = 4").contains("source_is_kept")
+    expect refusal("update card_source set source_id = 3 where card_id = 1")
+      .contains("source_is_final")
+
+    expect another_heir([1, 4], has_itself: false).contains("card_is_its_own_source")
+    expect another_heir([1], has_itself: true).contains("card_has_every_source")
+    expect another_heir([1, 4], has_itself: true) == "it was accepted"
+  })
+}
+
+fn another_heir(source_ids: [Int], has_itself: Bool) -> Text {
+  refusal("""
+    with heir as (
+      insert into card (phrase_id, kind, prompt, answer, made_by)
+      values (1, 'meaning', 'Out', 'Out', 1) returning id)
+    insert into card_source
+    select id, unnest({source_ids}::bigint[]) from heir
+    union select id, id from heir where {has_itself}
+    """)
+}
+
+test "the database refuses to have a card forget what it was" {
+  with_server(() => {
+    school = new_school()
+    _ = school.ida.patch("/phrases/{school.teach(roger).id}", `{"reply":null}`)
+    expect refusal("update card set answer = 'Over' where id = 1").contains("card_keeps_its_past")
+    expect refusal("update card set kind = 'reply' where id = 1").contains("card_keeps_its_past")
+    expect refusal("update card set retired_by = null").contains("card_keeps_its_past")
+  })
+}
+
 // What the first release left after a trainee answered "a part", and that was merged into "a-part".
 const first_release_rows: Sql = """
   insert into account (name, role) values ('ann', 'trainee');

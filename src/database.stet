@@ -1,7 +1,10 @@
 // The tables. The tests check every statement in the program against them.
+import sql { Sql }
 import server/db
 import server/db_rules
 import server/idempotency_sql
+
+const schedule_checks: Sql = embed "schedule_checks.sql"
 
 pub type Migrations {}
 
@@ -203,5 +206,6 @@ pub Migrations is db.Schema {
               @> (predecessor.earlier_answers || predecessor.answer))
         """,
     ),
+    db.step("check_schedules", schedule_checks),
   ]
 }

@@ -5,6 +5,8 @@ import server/scenarios
 import server/test_db
 import ./main
 import ./scene { new_school, with_server }
+import ./history
+import ./spacing
 
 with scenarios
 with Keys, KeyChecks = scene.server_keys()
@@ -73,6 +75,90 @@ test "the database refuses to have a card forget what it was" {
     expect refusal("update card set answer = 'Over' where id = 1").contains("card_keeps_its_past")
     expect refusal("update card set kind = 'reply' where id = 1").contains("card_keeps_its_past")
     expect refusal("update card set retired_by = null").contains("card_keeps_its_past")
+  })
+}
+
+// Only schedule_checks.sql raises an exception with this code.
+fn breaks_a_schedule(statement: sql.Statement) -> Bool {
+  with db.Pool = db.new_pool(), db.Db = test_db.of_scene() {
+    _ = db.execute(statement) catch e { return e.status == 500 and e.code == "P0001" }
+  }
+
+  false
+}
+
+test "the database refuses a schedule that's wrong, stale, missing or left on a retired card" {
+  with_server(() => {
+    school = new_school()
+    _ = scene.answer(school.ann.client, school.teach(roger).card("meaning"), "Out")
+    if each(false, true) { expect school.split(1, [roger, over]).status() == 200 }
+    card = school.ann.client.get("/cards").int_at("items.0.id")
+
+    expect breaks_a_schedule("update schedule set level = 2")
+    expect breaks_a_schedule("update schedule set due_at = due_at + interval '1 microsecond'")
+    expect breaks_a_schedule("delete from schedule")
+    expect breaks_a_schedule(
+      "insert into schedule select card_id + 1, trainee_id, level, due_at from schedule"
+    )
+    expect breaks_a_schedule("insert into review values (99, {school.ann.id}, 1, now(), false)")
+    expect breaks_a_schedule("""
+      with made as (insert into edit values (99, 'fix', 1, now()))
+      update card set retired_by = 99 where id = {card}
+      """)
+
+    // This edit does everything but store the new card's schedule.
+    expect breaks_a_schedule("""
+      with made as (insert into edit values (99, 'merge', 1, now())),
+        retired as (update card set retired_by = 99 where id = {card} returning *),
+        heir as (insert into card select 99, phrase_id, kind, prompt, answer, 99 from retired),
+        dropped as (delete from schedule)
+      insert into card_source select 99, source_id from card_source where card_id = {card} union values (99, 99)
+      """)
+  })
+}
+
+type HalfDays = Int where 0 <= it <= 20
+
+// If the two disagreed, a trainee's honest answer would be refused.
+fn expect_same_schedule(answers: [(Duration, Bool)]) {
+  reviews = List.filled_by(answers.size, id => history.Review {
+    reviewed_at: Moment.epoch() + answers[id].0,
+    id,
+    is_correct: answers[id].1,
+  })
+
+  last_wrong_at =
+    reviews.filter(review => not review.is_correct).map(review => review.reviewed_at).max()
+  right_times = reviews.filter(review => review.is_correct).map(review => review.reviewed_at)
+  with db.Pool = db.new_pool(), db.Db = test_db.of_scene() {
+    expect db.one<spacing.Schedule>(
+      "select * from replay({last_wrong_at}, {right_times}::timestamptz[])"
+    ) == spacing.schedule_for(history.merge(reviews))
+  }
+}
+
+test "the database's spacing rule agrees with the proved one" (
+  histories: [List<(HalfDays, u8)>; 8],
+) {
+  with_server(() => {
+    for answers in histories {
+      if answers.is_empty() { continue }
+      expect_same_schedule(answers.map(((time, luck)) => (12h * time, luck % 4 != 1)))
+    }
+  })
+}
+
+test "it agrees at ties, on either side of a due time, and at the top level" {
+  with_server(() => {
+    for wait in [0s, 10m - 1us, 10m, 24h - 1us, 24h, 24h * 36_500] {
+      for (first, second) in [(true, true), (true, false), (false, true), (false, false)] {
+        expect_same_schedule([(wait, second), (0s, first)])
+      }
+    }
+
+    for count in 1..=10 {
+      expect_same_schedule(List.filled_by(count, n => (24h * 64 * n, true)))
+    }
   })
 }
 

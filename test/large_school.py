@@ -62,9 +62,11 @@ def fill():
         insert into deck (name) select 'Deck' from generate_series(0, {PHRASES} / 30);
         insert into deck_phrase select 1, id from phrase union all select 2 + id % ({PHRASES} / 30), id from phrase;
         insert into lesson (class_id, deck_id, title) select 1, id, 'Lesson' from deck order by id;
+        alter table review disable trigger user;  -- The schedules below are checked all at once.
         insert into review (trainee_id, card_id, reviewed_at, is_correct)
           select trainee_id, card.id, now() - n * interval '2 days', false
           from enrollment, card, generate_series(1, {REVIEWS_EACH}) n where phrase_id <= 10;
+        alter table review enable trigger user;
         insert into schedule
           select card_id, trainee_id, 0, max(reviewed_at) + interval '10 minutes' from review group by 1, 2;
         analyze account, enrollment, phrase, card, card_source, deck_phrase, lesson, review, schedule""")

@@ -48,6 +48,7 @@
 - An answer to a card that has since been merged or split counts for each card that carries it on.
   If none of the trainee's does, it gets 409.
 - Reviews are timed by the database's clock. Two at the same moment go in the order they were saved.
+- Each trainee's reviews have their own series of ids, so those say nothing of anyone else's.
 - A typed answer has up to 1,000 characters. A trainee may answer one card 100 times in 24 hours.
 
 **Revisits**

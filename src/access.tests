@@ -1,6 +1,7 @@
 import keys
 import server/access_test { Customer }
 import server/scenarios { TestClient }
+import server/two_worlds
 import ./scene { add_person, answer, new_school, with_server }
 
 with scenarios
@@ -19,6 +20,26 @@ test "classmates share a card, but not its history or its schedule" {
       and not bo.client.get("/cards").contains("due_at")
     expect answer(bo.client, card, "No idea").int_at("schedules.size") == 1
     expect school.ann.client.get("/cards").int_at("items.0.level") == 1
+  })
+}
+
+test "a classmate can't tell that a trainee has answered, even after a split and a merge" {
+  set_time_limit(5m)
+  two_worlds.run(with_server, worlds => {
+    school = new_school()
+    (ann, bo) = (school.ann.client, add_person("bo", "trainee"))
+    _ = school.ida.put("/classes/{school.class}/trainees/{bo.id}", "")
+    taught = school.teach(roger)
+    card = taught.card("meaning")
+    _ = answer(bo.client, card, "Received")
+    _ = worlds.secretly(owner: ann, outsiders: [bo.client], () => answer(ann, card, "No idea"))
+
+    _ = bo.client.get("/cards?due=true")
+    parts = school.split(taught.id, [roger, `{"text":"Copied","meaning":"Received"}`])
+    _ = bo.client.get("/cards")
+    _ = school.merge([parts.int_at("phrases.0.id"), parts.int_at("phrases.1.id")], roger)
+    _ = answer(bo.client, card, "Received")
+    worlds.also_get(["/cards?due=true", "/cards?limit=1"])
   })
 }
 

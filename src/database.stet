@@ -207,5 +207,14 @@ pub Migrations is db.Schema {
         """,
     ),
     db.step("check_schedules", schedule_checks),
+    // With one series for everyone, the gaps in a trainee's ids would count the others' answers.
+    db.step(
+      "number_reviews_by_trainee",
+      """
+        alter table review alter id drop default,
+          drop constraint review_pkey, add primary key (trainee_id, id);
+        drop sequence review_id_seq
+        """,
+    ).block_rollback(),
   ]
 }

@@ -93,9 +93,10 @@ fn answer_card(answerer: Answerer, edit tx: Tx, id: Int, attempt: Attempt) -> Cr
     fail error.new(429, "a card takes {max_answers_a_day} answers a day", code: "too_many_answers")
   }
 
+  review_id = row.required(tx.one<Int>("select coalesce(max(id), 0) + 1 from {answerer.reviews()}"))
   review = row.required(tx.execute_one<Review>("""
-    insert into {answerer.reviews()} (trainee_id, card_id, reviewed_at, is_correct)
-    values ({trainee.id}, {id}, now(), {answers.are_same(attempt.answer, card.answer)})
+    insert into {answerer.reviews()} (id, trainee_id, card_id, reviewed_at, is_correct)
+    values ({review_id}, {trainee.id}, {id}, now(), {answers.are_same(attempt.answer, card.answer)})
     returning *
     """))
   for heir_id in heir_ids {

@@ -63,8 +63,8 @@ def fill():
         insert into deck_phrase select 1, id from phrase union all select 2 + id % ({PHRASES} / 30), id from phrase;
         insert into lesson (class_id, deck_id, title) select 1, id, 'Lesson' from deck order by id;
         alter table review disable trigger user;  -- The schedules below are checked all at once.
-        insert into review (trainee_id, card_id, reviewed_at, is_correct)
-          select trainee_id, card.id, now() - n * interval '2 days', false
+        insert into review (id, trainee_id, card_id, reviewed_at, is_correct)
+          select card.id * {REVIEWS_EACH} + n, trainee_id, card.id, now() - n * interval '2 days', false
           from enrollment, card, generate_series(1, {REVIEWS_EACH}) n where phrase_id <= 10;
         alter table review enable trigger user;
         insert into schedule

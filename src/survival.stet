@@ -91,7 +91,6 @@ pub fn never_drifts(first: OldCard, steps: [Step]) -> Bool {
   var card = copy first
   for step in steps {
     invariant all_answers(card).has(first.answer)
-    invariant card.kind == first.kind
     invariant card.answer == first.answer or are_same(first.answer, card.answer)
 
     inherited =

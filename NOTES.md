@@ -54,4 +54,5 @@
 **Revisits**
 - A taught lesson needs a revisit while its deck has a card that neither was taught in that lesson
   nor carries on one that was. Adding a phrase to the deck does that too. Taking a card away doesn't.
-- Marking a lesson as taught covers its deck as it is at that moment.
+- Marking a lesson as taught covers its deck as it is at that moment, in place of what it covered before.
+- An edit's `lessons_to_revisit` are those that lack any card of its phrases, even if they already did.

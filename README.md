@@ -7,7 +7,8 @@ every trainee's next review, and says which lessons have to be taught again.
 
 ## Running it
 `stet build` writes tmp/main. It needs Postgres 14 or later, and creates its own tables. HOST and
-PORT default to 127.0.0.1 and 8080. Several copies can share one database.
+PORT default to 127.0.0.1 and 8080. Several copies can share one database. Stop any copies of the first
+release before starting this one, since the database then refuses some of their writes.
 
     export ADMIN_TOKEN=$(openssl rand -hex 16)
     DATABASE_URL=postgres://… tmp/main &    # or, on a development database: kit/bin/with-database tmp/main &
@@ -65,20 +66,38 @@ new or due card takes it up a level, and levels 1 to 7 wait 1, 2, 4, 8, 16, 32 a
 answer before a card is due changes nothing. NOTES.md has the finer rules.
 
 ## How sure it is
-**Proved,** of the functions that make each decision:
-- Of the cards before an edit, a new card carries on exactly those of its kind whose answer is the
-  same. An unchanged answer is always the same, and one with other letters or digits, once case is
-  folded, never is. How punctuation, spaces and symbols compare is only tested.
+**Proved,** of the functions that make each decision, for the calls that return:
+- Two answers are the same if they differ only in case, or in punctuation that isn't part of a number.
+  They never are if they differ in a letter, a digit, a symbol or a number's marks, or if neither has
+  punctuation and their words are divided differently. Folding case is left to the Unicode library,
+  and is only tested. So are a mark that stands for a space, the thousands comma, and whether a hyphen
+  or a point between a word and a digit is part of the number.
+- Of the cards before an edit, a new card carries on exactly those of its kind whose answers, present
+  and earlier, are all the same as its own. So however many edits carry a history on, it ends on a card
+  with the same answer as it began with. Passing that decision to the database is only tested.
 - A history has each review that was found for it once, in time order, and no others. Finding them
   in the database is only tested.
 - The schedule that's worked out from a history follows the spacing rule. Its wait is never more than
   a day longer than the time from the trainee's last mistake, or first review, to their latest review.
+- No single word that's left showing in a missing-word prompt is the missing word. Cutting the text
+  into words, blanking a use of several, such as "take-off", and leaving the rest alone are only tested.
 
-**Checked by the database** on each write: a trainee has at most one schedule for a card, a review is
-never changed or deleted, and a card only takes on the history of one that has been retired.
+**Checked by the database** at run time, whichever route writes. None of this is proved, and a write
+that breaks it is rolled back.
+- A trainee has one schedule for each current card that they have a history for, and no other. It's
+  what the spacing rule makes of that history, even if it was copied in a split. That's checked for
+  each answer, each edit and each write to a schedule.
+- A new card takes on the reviews of exactly the cards of its kind that its edit retired and whose
+  answers it remembers, and of all that those had taken on. That never changes afterwards.
+- A card forgets no answer that it has had. A retired card is never changed, and a review is never
+  changed or deleted.
 
-**Only tested:** that the routes store those decisions and keep schedules up to date, which lessons
-need a revisit, and who may do what. The tests compare the server with a plain model on generated
-courses, race edits against answers, and crash it during a merge. test/large_school.py runs the built
-program with 1,000 trainees and 3,000 phrases. There the largest merge, of 300,000 reviews, takes
-about half a second, and answers wait for it.
+The first release kept no record of an answer that a fix overwrote, so those aren't remembered. Its
+schedules are checked when they're next written, and its prompts are blanked again at their next edit.
+
+**Only tested:** that valid requests are accepted, what replies show, which cards a trainee has, which
+lessons need a revisit, and who may do what. The tests compare the server with a plain model on
+generated courses, race edits against answers, and crash it during a merge. One plays a scene with and
+without a trainee's answer, and finds that a classmate is sent just the same. test/large_school.py runs
+the built program with 1,000 trainees and 3,000 phrases. There the largest merge, of 300,000 reviews,
+and the largest split each take about three quarters of a second, and answers wait for them.

@@ -1,6 +1,5 @@
 // Runs generated courses on the server and on a plain model of SPEC.md, which calls none of the
 // server's code. In the model, each card holds its own copy of its history.
-import arrays
 import json
 import keys
 import random
@@ -411,7 +410,12 @@ fn draw_action(edit rng: random.Rng) -> Action {
   match rng.below(16) {
     0..=1 => :fix(pick, draw_answers(edit rng))
     2..=3 => :merge(pick, several, draw_answers(edit rng))
-    4..=5 => :split(pick, several, arrays.map([0; 4], _ => draw_answers(edit rng)))
+    4..=5 => :split(pick, several, [
+      draw_answers(edit rng),
+      draw_answers(edit rng),
+      draw_answers(edit rng),
+      draw_answers(edit rng),
+    ])
     6..=8 => :study(one_of_two, pick, draw_word(edit rng))
     9..=10 => :answer_replaced(one_of_two, u8(rng.below(20)), draw_word(edit rng))
     11..=12 => :wait_a_day

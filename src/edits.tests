@@ -170,6 +170,22 @@ test "each part of a split has the histories that still apply, and they then gro
   })
 }
 
+test "an answer to a split card reschedules a part that's out of the deck for now" {
+  with_server(() => {
+    school = new_school()
+    (ann, whole) = (school.ann.client, school.teach(hold))
+    parts = school.split(whole.id, [hold_on_ground, hold_in_air])
+    place = "/decks/{whole.deck}/phrases/{parts.int_at("phrases.1.id")}"
+    _ = school.ida.delete(place)
+    expect answer(ann, whole.card("reply"), "Holding").int_at("schedules.size") == 1
+
+    _ = school.ida.put(place, "")
+    listed = ann.get("/cards")
+    expect listed.int_at("items.1.id") == card_in(parts.json_at("phrases.1"), "reply")
+    expect listed.int_at("items.1.level") == 1
+  })
+}
+
 test "merging the parts of a split doesn't repeat the reviews that they share" {
   with_server(() => {
     school = new_school()

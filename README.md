@@ -70,8 +70,8 @@ answer before a card is due changes nothing. NOTES.md has the finer rules.
 - Two answers are the same if they differ only in case, or in punctuation that isn't part of a number.
   They never are if they differ in a letter, a digit, a symbol or a number's marks, or if neither has
   punctuation and their words are divided differently. Folding case is left to the Unicode library,
-  and is only tested. So are a mark that stands for a space, the thousands comma, and whether a hyphen
-  or a point between a word and a digit is part of the number.
+  and is only tested. So are a mark that stands for a space, and some cases of which marks belong to a
+  number: a comma between digits, and a minus sign or a point that touches a word or another mark.
 - Of the cards before an edit, a new card carries on exactly those of its kind whose answers, present
   and earlier, are all the same as its own. So however many edits carry a history on, it ends on a card
   with the same answer as it began with. Passing that decision to the database is only tested.

@@ -69,6 +69,17 @@ test "a later edit doesn't hide the one that changed the answer" {
   })
 }
 
+test "correcting a new answer doesn't hide the edit that brought it in" {
+  with_server(() => {
+    school = new_school()
+    (path, jo) = ("/phrases/{school.teach(roger).id}", scene.add_person("jo", "instructor").client)
+    changed = school.ida.patch(path, `{"meaning":"Understod"}`)
+    corrected = jo.patch(path, `{"meaning":"Understood"}`)
+    expect school.ida.get("/classes/{school.class}/revisits").json_at("items.0.edits")
+      == "[{changed.json_at("edit")},{corrected.json_at("edit")}]"
+  })
+}
+
 test "a split reopens a lesson for its new meaning, unless that leaves the deck" {
   with_server(() => {
     school = new_school()

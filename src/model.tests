@@ -39,19 +39,13 @@ data ModelCard {
   answer: Word,
   reviews: List<ModelReview>,
   taught_in: Set<Int>,
-  came_from: Set<Int>,  // The ids of the cards that it carries on, however many edits ago.
-  edit_ids: Set<Int>,   // The edits that made it or one of those.
+  came_from: Set<Int>,      // The ids of the cards that it carries on, however many edits ago.
+  causes: Set<(Int, Int)>,  // A lesson that lacks it, and an edit that led to that.
 }
 
 data ModelPhrase { id: Int, decks: Set<Int>, cards: List<ModelCard> }
 
-data ModelLesson {
-  id: Int,
-  class: Int,
-  deck: Int,
-  is_taught: Bool = false,
-  later_edit_ids: List<Int> = [],
-}
+data ModelLesson { id: Int, class: Int, deck: Int, is_taught: Bool = false }
 
 // The model knows trainees, classes, decks and lessons by their positions in these lists.
 type Course {
@@ -93,7 +87,7 @@ fn cards_of(phrases: [ModelPhrase]) -> List<ModelCard> { phrases.flat_map(phrase
 fn sorted_ids(cards: [ModelCard]) -> List<Int> { cards.map(card => card.id).sorted() }
 
 // The phrase that has these answers, and comes from the phrases `before`.
-fn successor(before: [ModelPhrase], answers: Answers, shown: Str, edit_id: Int?) -> ModelPhrase {
+fn successor(before: [ModelPhrase], answers: Answers, shown: Str) -> ModelPhrase {
   var phrase = ModelPhrase { id: json.parse(shown).at("id").int(), decks: Set(), cards: [] }
   for old in before { phrase.decks.add_all(old.decks) }
   for (kind, expected) in answers.by_kind() {
@@ -105,7 +99,7 @@ fn successor(before: [ModelPhrase], answers: Answers, shown: Str, edit_id: Int?)
       reviews: [],
       taught_in: Set(),
       came_from: Set(),
-      edit_ids: Set(),
+      causes: Set(),
     }
 
     for source in cards_of(before) {
@@ -113,10 +107,8 @@ fn successor(before: [ModelPhrase], answers: Answers, shown: Str, edit_id: Int?)
       for review in source.reviews { _ = card.reviews.push_unique(review) }
       card.taught_in.add_all(source.taught_in)
       card.came_from.extend(source.came_from.keys() + [source.id])
-      card.edit_ids.add_all(source.edit_ids)
     }
 
-    if edit_id is some(id) and not card.came_from.has(card.id) { _ = card.edit_ids.add(id) }
     card.reviews.sort_by(review => (review.at, review.id))
     phrase.cards.push(card)
   }
@@ -144,7 +136,7 @@ fn new_course() -> Course {
   answers = Answers { meaning: :stop, missing_word: :stop, reply: :go, is_shouted: false }
   for _ in 0..3 {
     shown = ida.post("/phrases", wording("First", answers)).body
-    course.phrases.push(successor([], answers, shown, none))
+    course.phrases.push(successor([], answers, shown))
   }
 
   for (deck, phrase) in [(0, 0), (1, 1), (0, 2), (1, 2)] {
@@ -167,7 +159,12 @@ fn Course.take_phrase(edit self, pick: Pick) -> ModelPhrase {
 fn Course.follow_edit(edit self, before: [ModelPhrase], made: [Answers], reply: Reply) {
   var after = List<ModelPhrase>()
   for at, answers in made {
-    after.push(successor(before, answers, reply.json_at("phrases.{at}"), reply.int_at("edit.id")))
+    var phrase = successor(before, answers, reply.json_at("phrases.{at}"))
+    for edit card in phrase.cards {
+      card.causes = @causes_of(card, cards_of(before), reply.int_at("edit.id"))
+    }
+
+    after.push(phrase)
   }
 
   @phrases.extend(after)
@@ -192,7 +189,26 @@ fn Course.follow_edit(edit self, before: [ModelPhrase], made: [Answers], reply: 
   expect reported.map(item => (item.at("class_id").int(), item.at("lesson_id").int())) == reopened
 
   @replaced.extend(old_cards.filter(source => not new_cards.any(card => card.id == source.id)))
-  for edit lesson in @lessons { lesson.later_edit_ids.push(reply.int_at("edit.id")) }
+}
+
+// While a lesson still lacks the card, an edit adds to the reasons for that, and takes none away.
+fn Course.causes_of(
+  self,
+  card: ModelCard,
+  old_cards: [ModelCard],
+  edit_id: Int,
+) -> Set<(Int, Int)> {
+  var causes = Set<(Int, Int)>()
+  for old in old_cards {
+    if old.kind == card.kind { causes.add_all(old.causes) }
+  }
+
+  if not old_cards.any(old => old.id == card.id) {
+    for lesson in 0..@lessons.size { _ = causes.add((lesson, edit_id)) }
+  }
+
+  causes.retain(((lesson, _)) => not card.taught_in.has(lesson))
+  causes
 }
 
 fn Course.untaught(self, phrases: [ModelPhrase], lesson: Int) -> List<ModelCard> {
@@ -262,9 +278,9 @@ fn Course.act(edit self, action: Action) {
       edit lesson = @lessons[at]
       expect @school.ida.post("/lessons/{lesson.id}/taught", "").status() == 200
       lesson.is_taught = true
-      lesson.later_edit_ids.clear()
       for edit phrase in @phrases {
         for edit card in phrase.cards {
+          card.causes.retain(cause => cause.0 != at)
           _ = card.taught_in.swap_remove(at)
           if phrase.decks.has(lesson.deck) { _ = card.taught_in.add(at) }
         }
@@ -358,10 +374,11 @@ fn Course.compare_revisits(self, class: Int) {
     expect list_all(@school.ida, "/lessons/{lesson.id}/untaught-cards", item => item.at("id").int())
       == sorted_ids(missing)
     if missing.is_empty() { continue }
+    causes = missing.flat_map(card => card.causes.keys()).filter(cause => cause.0 == at)
     expected.push(ModelRevisit {
       lesson_id: lesson.id,
       untaught_cards: missing.size,
-      edit_ids: lesson.later_edit_ids.filter(id => missing.any(card => card.edit_ids.has(id))),
+      edit_ids: Set.of(causes.map(cause => cause.1)).keys().sorted(),
     })
   }
 

@@ -54,5 +54,7 @@
 **Revisits**
 - A taught lesson needs a revisit while its deck has a card that neither was taught in that lesson
   nor carries on one that was. Adding a phrase to the deck does that too. Taking a card away doesn't.
+- A revisit names each edit since the lesson that made one of its untaught cards, or an untaught card
+  that those replaced. That includes an edit from before the phrase was added or merged into the deck.
 - Marking a lesson as taught covers its deck as it is at that moment, in place of what it covered before.
 - An edit's `lessons_to_revisit` are those that lack any card of its phrases, even if they already did.

@@ -34,16 +34,23 @@ pub fn record_teaching(editor: Editor, edit tx: Tx, lesson: Lesson) {
 
 data LessonCard is Row { lesson_id: Int, card_id: Int }
 
-// The current cards of taught lessons that neither were taught in them, nor carry on one that was.
+// The cards that were taught in each lesson, or that carry on one that was.
+fn covered(instructor: Instructor) -> Rows<LessonCard> {
+  """
+    select taught_card.lesson_id, card_source.card_id from {access.card_sources(instructor)}
+    join {access.taught_cards(instructor)} on taught_card.card_id = card_source.source_id
+    """
+}
+
+// The current cards of taught lessons that those didn't cover.
 fn untaught(instructor: Instructor) -> Rows<LessonCard> {
   """
     select lesson.id as lesson_id, card.id as card_id from {access.lessons(instructor)}
     join {access.deck_phrases(instructor)} on deck_phrase.deck_id = lesson.deck_id
     join {access.cards(instructor)} on card.phrase_id = deck_phrase.phrase_id
     where lesson.taught_at is not null and card.retired_by is null and not exists (
-      select 1 from {access.card_sources(instructor)}
-      join {access.taught_cards(instructor)} on taught_card.card_id = card_source.source_id
-      where card_source.card_id = card.id and taught_card.lesson_id = lesson.id)
+      select 1 from {covered(instructor)} covered
+      where covered.card_id = card.id and covered.lesson_id = lesson.id)
     """
 }
 
@@ -79,13 +86,22 @@ fn list_revisits(instructor: Instructor, edit tx: Tx, id: Int, paging: Paging) -
 fn explain(instructor: Instructor, edit tx: Tx, lesson: Lesson) -> Revisit {
   card_ids =
     tx.all<Int>("select card_id from {untaught(instructor)} missing where lesson_id = {lesson.id}")
+
+  // An untaught card may have replaced one that was already untaught, so this goes back through
+  // those to the edit that began it.
   causes = tx.all<Edit>("""
+    with recursive lacked as (
+      select card.kind, card.made_by from {access.cards(instructor)} where card.id = any({card_ids})
+      union
+      select card.kind, card.made_by from lacked
+      join {access.cards(instructor)} on card.retired_by = lacked.made_by and card.kind = lacked.kind
+      join {access.lessons(instructor)} on lesson.id = {lesson.id}
+      where card.made_by > lesson.last_edit_id and not exists (
+        select 1 from {covered(instructor)} covered
+        where covered.card_id = card.id and covered.lesson_id = lesson.id))
     select * from {access.edits(instructor)}
     where id > (select last_edit_id from {access.lessons(instructor)} where lesson.id = {lesson.id})
-      and id in (
-        select card.made_by from {access.card_sources(instructor)}
-        join {access.cards(instructor)} on card.id = card_source.source_id
-        where card_source.card_id = any({card_ids}))
+      and id in (select lacked.made_by from lacked)
     order by id
     """)
   Revisit { lesson: Flat(lesson), untaught_cards: card_ids.size, edits: causes }

@@ -80,6 +80,19 @@ test "correcting a new answer doesn't hide the edit that brought it in" {
   })
 }
 
+test "an edit isn't blamed if the lesson was whole again after it" {
+  with_server(() => {
+    school = new_school()
+    (a, b) = (school.teach(roger), school.teach(copied))
+    _ = school.ida.patch("/phrases/{b.id}", `{"meaning":"Received"}`)
+    id = school.merge([a.id, b.id], roger).int_at("phrases.0.id")
+    fixed = school.ida.patch("/phrases/{id}", `{"meaning":"Heard"}`)
+    listed = school.ida.get("/classes/{school.class}/revisits")
+    expect listed.json_at("items.0.edits") == "[{fixed.json_at("edit")}]"
+    expect listed.int_at("items.1.edits.size") == 3
+  })
+}
+
 test "a split reopens a lesson for its new meaning, unless that leaves the deck" {
   with_server(() => {
     school = new_school()

@@ -31,6 +31,9 @@ test "any other change makes another answer" {
     ("1,0000", "10000"),
     ("1/2 mile", "12 mile"),
     ("2-3 miles", "23 miles"),
+    ("2--3 miles", "23 miles"),
+    ("Count 1...2...3", "Count 123"),
+    ("0,125", "0125"),
     ("1 2", "12"),
     ("temperature -5", "temperature 5"),
     (".5", "5"),

@@ -45,6 +45,27 @@ test "any other change makes another answer" {
   expect not are_same(a, b) and not are_same(b, a)
 }
 
+test "whatever parts two digits, they're never one number, unless that's how it's written" {
+  marks = ["", "-", "–", ".", ",", "/", ":", "'", "(", ")", "…", " "]
+  pairs = marks.flat_map(first => marks.map(second => "{first}{second}"))
+  gaps = Set.of(pairs.flat_map(pair => marks.map(third => "{pair}{third}")))
+  (left, right) = (each("0", "2", "090", "118", "1013"), each("5", "25", "250", "2500"))
+  with_commas = ("{left}{right}".to_int() else panic("they're digits")).with_commas()
+  for gap in gaps {
+    written = "{left}{gap}{right}"
+    expect are_same(written, "{left}{right}") == (gap == "" or written == with_commas)
+
+    // Nor do they become a decimal, or the digits of one.
+    expect are_same(written, "{left}.{right}") == (gap == ".")
+    expect are_same("1.{written}", "1.{left}{right}") == (gap == "")
+  }
+}
+
+test "a number of any size is the same with its thousands commas" (number: Int) {
+  before = each("", "FL", "Roger,", "wait...", "1,000-", "0.5/")
+  expect are_same("{before}{number.with_commas()}.5", "{before}{number}.5")
+}
+
 expect has_content("5") and not has_content("") and not has_content(" ?! ")
 
 type Word = hold | short | runway | left

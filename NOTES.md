@@ -26,10 +26,12 @@
 
 ## Other rules
 **Answers**
-- A mark between two digits counts, unless it's a thousands comma, and so does a leading minus sign
-  or decimal point. So do accents, symbols, and % & # @.
+- One mark between two digits counts, unless it's a comma before three digits, and so does a leading
+  minus sign or decimal point. So do accents, symbols, and % & # @.
 - Punctuation can stand for a space or for nothing, so "take-off" is both "take off" and "takeoff".
   Those two differ from each other, as "a part" and "apart" do.
+- Punctuation never joins two numbers. Several marks between digits only stand for a space, so "2--3"
+  isn't 23. So does a comma that comes before three digits but isn't a thousands comma, as in "090,180".
 
 **Phrases and edits**
 - Each field of a wording has up to 300 characters, and more than punctuation. A name has up to 100.

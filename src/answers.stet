@@ -45,7 +45,7 @@ pub fn length(answer: Str) -> Int { signs(folded(answer)).size }
 
 // A word may end at a space or a mark, but not inside a number such as 118.5 or 1,000.
 pub fn is_between_words(chars: [Char], at: Int) -> Bool {
-  not counts(chars, at) and not (is_digit_at(chars, at - 1) and is_thousands_comma(chars, at))
+  not counts(chars, at) and not is_thousands_comma(chars, at)
 }
 
 // "take-off" is both "takeoff" and "take off", but "a part" isn't "apart".
@@ -82,7 +82,7 @@ fn signs(chars: [Char]) -> List<Sign> {
       })
 
       gap = :nothing
-    } else if char.is_space() {
+    } else if char.is_space() or parts_numbers(chars, at) {
       gap = :space
     } else if gap == :nothing {
       gap = :punctuation
@@ -131,7 +131,7 @@ fn is_part_of_number(chars: [Char], at: Int) -> Bool {
 
   mark = chars[at]
   if is_digit_at(chars, at - 1) {
-    return is_digit_at(chars, at + 1) and not is_thousands_comma(chars, at)
+    return is_digit_at(chars, at + 1) and not is_comma_before_three_digits(chars, at)
   }
 
   // A hyphen after a word isn't a minus sign, and the end of "..." isn't a decimal point.
@@ -143,6 +143,16 @@ fn is_part_of_number(chars: [Char], at: Int) -> Bool {
     or (is_dash(mark) and (is_digit_at(chars, at + 1) or is_point_at(chars, at + 1)))
 }
 
+// Marks that don't count can't stand for nothing between two numbers, since "2--3" isn't 23.
+fn parts_numbers(chars: [Char], at: Int) -> Bool {
+  claim if result { is_digit_at(chars, at + 1) or is_digit_at(chars, at + 2) }
+
+  (is_digit_at(chars, at + 1) or is_point_at(chars, at + 1))
+    and chars[..at].find_last_where(char => not is_punctuation(char)) is some(before)
+    and is_digit_at(chars, before)
+    and not is_thousands_comma(chars, at)
+}
+
 fn is_digit_at(chars: [Char], at: Int) -> Bool {
   chars.get(at) is some(char) and unicode.is_digit(char)
 }
@@ -151,7 +161,20 @@ fn is_point_at(chars: [Char], at: Int) -> Bool {
   chars.get(at) == some('.') and is_digit_at(chars, at + 1)
 }
 
+// The one in 1,000 is, but not those in 0,125 or 1013,250 or 118.1,121.5.
 fn is_thousands_comma(chars: [Char], at: Int) -> Bool {
+  if not is_comma_before_three_digits(chars, at) { return false }
+  start = (chars[..at].find_last_where(char => not unicode.is_digit(char)) else -1) + 1
+  if not 1 <= at - start <= 3 { return false }
+  if is_digit_at(chars, start - 2) and is_comma_before_three_digits(chars, start - 1) {
+    return true
+  }
+
+  chars[start] != '0'
+    and not (is_point_at(chars, start - 1) and is_part_of_number(chars, start - 1))
+}
+
+fn is_comma_before_three_digits(chars: [Char], at: Int) -> Bool {
   chars[at] == ','
     and [1, 2, 3].all(ahead => is_digit_at(chars, at + ahead))
     and not is_digit_at(chars, at + 4)
@@ -170,13 +193,15 @@ spec fn is_unpunctuated(chars: [Char]) -> Bool {
   every at in 0..chars.size { not is_ignored_mark(chars, at) }
 }
 
-// The text without its punctuation, apart from the marks in its numbers.
+// The text without its punctuation, apart from the marks in its numbers. Two numbers that had only
+// punctuation between them have a space.
 pub spec fn unpunctuated(chars: [Char]) -> [Char] { kept_before(chars, chars.size) }
 
 spec fn kept_before(chars: [Char], end: Int) -> [Char] {
   if end <= 0 or end > chars.size { return [] }
-  if is_ignored_mark(chars, end - 1) { return kept_before(chars, end - 1) }
-  kept_before(chars, end - 1) + [chars[end - 1]]
+  if not is_ignored_mark(chars, end - 1) { return kept_before(chars, end - 1) + [chars[end - 1]] }
+  if parts_numbers(chars, end - 1) { return kept_before(chars, end - 1) + [' '] }
+  kept_before(chars, end - 1)
 }
 
 // Each character but the spaces, and whether a space parts it from the last. All dashes are alike.

@@ -14,6 +14,9 @@ test "case and punctuation are ignored" {
     ("wait...5", "wait 5"),
     ("runway - 27", "runway 27"),
     ("2–3 miles", "2-3 miles"),
+    ("Count 1...2...3", "count 1, 2, 3"),
+    ("headings 090,180", "headings 090, 180"),
+    ("2'-3'", "2-3"),
   )
   expect are_same(a, b) and are_same(b, a)
 }

@@ -8,6 +8,7 @@ test blank_out {
   "The pilot's call, pilot", "pilot"                    => "The ____'s call, ____"
   "Take-off, then take the left", "take-off"            => "____, then take the left"
   "Gate 1, then 1,000 feet on 118.1 at -1", "1"         => "Gate ____, then 1,000 feet on 118.1 at -1"
+  "Fly 090,180, then 180", "180"                        => "Fly 090,____, then ____"
   "Climb to 1,000.", "1000"                             => "Climb to ____."
   "Temperature -5, wind 5", "-5"                        => "Temperature ____, wind 5"
   "DÉGAGÉ,de\u{301}gage\u{301} dégagé degage", "dégagé" => "____,____ ____ degage"

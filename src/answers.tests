@@ -17,6 +17,8 @@ test "case and punctuation are ignored" {
     ("Count 1...2...3", "count 1, 2, 3"),
     ("headings 090,180", "headings 090, 180"),
     ("2'-3'", "2-3"),
+    ("51°28'39\"N", "51°28’39”N"),
+    ("Temperature −5", "temperature -5"),
   )
   expect are_same(a, b) and are_same(b, a)
 }

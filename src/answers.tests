@@ -66,6 +66,21 @@ test "whatever parts two digits, they're never one number, unless that's how it'
   }
 }
 
+test "marks in a number match just if they're typed with the same key" {
+  by_key = ["-‐‑‒–—−", "'‘’′`´", "\"“”\u{2033}", ".", ",", ":", "/"]
+  marks = by_key.flat_map(forms => forms.char_list())
+  for a in marks {
+    for b in marks {
+      share_a_key = by_key.any(forms => forms.chars.has(a) and forms.chars.has(b))
+      expect are_same("28{a}39", "28{b}39") == share_a_key
+    }
+  }
+
+  for minus in by_key[0].chars {
+    expect are_same("at {minus}5", "at -5") and not are_same("at {minus}5", "at 5")
+  }
+}
+
 test "a number of any size is the same with its thousands commas" (number: Int) {
   before = each("", "FL", "Roger,", "wait...", "1,000-", "0.5/")
   expect are_same("{before}{number.with_commas()}.5", "{before}{number}.5")

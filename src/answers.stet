@@ -76,10 +76,7 @@ fn signs(chars: [Char]) -> List<Sign> {
 
     proof space_is_nothing_else(char)
     if counts(chars, at) {
-      found.push(Sign {
-        gap: if found.is_empty() { :nothing } else { gap },
-        char: if is_dash(char) { '-' } else { char },
-      })
+      found.push(Sign { gap: if found.is_empty() { :nothing } else { gap }, char: as_typed(char) })
 
       gap = :nothing
     } else if char.is_space() or parts_numbers(chars, at) {
@@ -113,6 +110,19 @@ pub fn is_punctuation(char: Char) -> Bool {
 
 fn is_dash(char: Char) -> Bool {
   not is_letter_or_digit(char) and unicode.category(char) == :dash_punctuation
+}
+
+// A manual's typesetting or a phone's keyboard may give a mark another form than its key has.
+fn as_typed(char: Char) -> Char {
+  claim result == char or (result is '-' | '\'' | '"' and not is_letter_or_digit(char))
+
+  if is_dash(char) { return '-' }
+  match char {
+    '−' => '-'
+    '‘' | '’' | '′' | '`' | '´' => '\''
+    '“' | '”' | '\u{2033}' => '"'
+    else => char
+  }
 }
 
 // 118.5 isn't 11.85, 1/2 isn't 12 and -5 isn't 5. But 1,000 is 1000, and FL-350 is FL350.
@@ -204,13 +214,12 @@ spec fn kept_before(chars: [Char], end: Int) -> [Char] {
   kept_before(chars, end - 1)
 }
 
-// Each character but the spaces, and whether a space parts it from the last. All dashes are alike.
+// Each character but the spaces, and whether a space parts it from the last.
 spec fn outline(chars: [Char]) -> [(Bool, Char)] {
   last = chars.last() else return []
   rest = chars[..chars.size - 1]
   if last.is_space() { return outline(rest) }
-  outline(rest)
-    + [(ends_in_space(rest) and outline(rest).size > 0, if is_dash(last) { '-' } else { last })]
+  outline(rest) + [(ends_in_space(rest) and outline(rest).size > 0, as_typed(last))]
 }
 
 spec fn ends_in_space(chars: [Char]) -> Bool { chars.last() is some(last) and last.is_space() }

@@ -54,6 +54,20 @@ test "an answer is marked, and sets the next review" {
   })
 }
 
+test "a phrase that was pasted with invisible characters can be answered, and tidied" {
+  with_server(() => {
+    school = new_school()
+    pasted =
+      `{"text":"Mayday may\u00adday","meaning":"\ufeffDis\u00adtress","missing_word":"Mayday"}`
+    (ann, taught) = (school.ann.client, school.teach(pasted))
+    _ = answer(ann, taught.card("meaning"), "Distress")
+    _ = school.ida.patch("/phrases/{taught.id}", `{"meaning":"Distress"}`)
+    expect scene.marks(ann, taught.card("meaning")) == [true]
+    expect school.ida.get("/classes/{school.class}/revisits").json_at("items") == "[]"
+    expect taught.shown.text_at("cards.1.prompt") == "____ ____"
+  })
+}
+
 test "cards are listed soonest first, and then those that are new" {
   with_server(() => {
     school = new_school()

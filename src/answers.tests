@@ -115,6 +115,15 @@ test "the order of two answers doesn't matter" (a: Text, b: Text) {
   expect are_same(a, b) == are_same(b, a)
 }
 
+test "no invisible character makes a difference, wherever it comes" {
+  plain = "Go-round at -1,000.5"
+  for code in 0..0xe_1000 {
+    char = Char.of(u32(code)) else continue
+    if not unicode.is_default_ignorable(char) { continue }
+    for at in 0..=plain.size { expect are_same("{plain[..at]}{char}{plain[at..]}", plain) }
+  }
+}
+
 // The claims take case folding on trust.
 test "every letter is the same answer in each of its cases" {
   for code in 0..0x2_0000 {

@@ -50,6 +50,15 @@ test "every use is blanked and all else is left, whatever stands between the wor
   expect blank_out("{text}now", "take-off") == "{prompt}now"
 }
 
+test "no invisible character keeps a use from being blanked, wherever it comes" {
+  (text, word) = each(("Take-off, take off now", "take-off"), ("1/2 or 1/2, not 1", "1/2"))
+  for invisible in "\u{ad}\u{200b}\u{200e}\u{2060}\u{feff}".chars {
+    for at in 0..=text.size {
+      expect blank_out("{text[..at]}{invisible}{text[at..]}", word) == blank_out(text, word)
+    }
+  }
+}
+
 test "any word that's accepted is blanked" (text: Text) {
   expect pieces_of(text).join("") == text
   for word in unicode.words(text) {

@@ -29,6 +29,7 @@
 - One mark between two digits counts, unless it's a comma before three digits, and so does a leading
   minus sign or decimal point. So do accents, symbols, and % & # @.
 - Where they count, all dashes are the same as a minus sign, and curled quotes and primes as straight ones.
+- Invisible characters, such as soft hyphens, are ignored. An expected answer needs more than those.
 - Punctuation can stand for a space or for nothing, so "take-off" is both "take off" and "takeoff".
   Those two differ from each other, as "a part" and "apart" do.
 - Punctuation never joins two numbers. Several marks between digits only stand for a space, so "2--3"

@@ -37,8 +37,11 @@ pub fn are_same(a: Str, b: Str) -> Bool {
   true
 }
 
-// An answer of punctuation alone would be the same as an empty one.
-pub fn has_content(answer: Str) -> Bool { not signs(folded(answer)).is_empty() }
+// An answer of punctuation alone would be the same as an empty one. Stored phrases have to pass
+// this as they're read, so it can't be made stricter.
+pub fn has_content(answer: Str) -> Bool {
+  answer.chars.any(char => not char.is_space() and not is_punctuation(char))
+}
 
 // Answers that are the same have the same length, so this is a quick way to rule one out.
 pub fn length(answer: Str) -> Int { signs(folded(answer)).size }
@@ -51,7 +54,13 @@ pub fn is_between_words(chars: [Char], at: Int) -> Bool {
 // "take-off" is both "takeoff" and "take off", but "a part" isn't "apart".
 fn can_swap(a: Gap, b: Gap) -> Bool { a == b or a == :punctuation or b == :punctuation }
 
-pub fn folded(text: Str) -> List<Char> { unicode.name_key(text).char_list() }
+pub fn folded(text: Str) -> List<Char> { visible_chars(unicode.name_key(text)) }
+
+// Pasted text may have soft hyphens and zero-width spaces, which a trainee can neither see nor
+// type.
+pub fn visible_chars(text: Str) -> List<Char> {
+  text.char_list().filter(char => not unicode.is_default_ignorable(char))
+}
 
 spec fn spelling(chars: [Char]) -> [Char] { chars.filter(char => is_letter_or_digit(char)) }
 

@@ -62,7 +62,7 @@ test "no invisible character keeps a use from being blanked, wherever it comes" 
 test "any word that's accepted is blanked" (text: Text) {
   expect pieces_of(text).join("") == text
   for word in unicode.words(text) {
-    if answers.has_content(word) { expect not answers.has_content(blank_out(word, word)) }
+    if answers.length(word) > 0 { expect not answers.has_content(blank_out(word, word)) }
   }
 }
 

@@ -9,6 +9,7 @@ import server/row
 import server/row_ids { Id }
 import server/verbs { Verbs }
 import ./access { Cards, Editor, Instructor, Phrases }
+import ./answers
 import ./cards { Card, Kind, Wording }
 import ./inputs { Paging }
 
@@ -37,9 +38,12 @@ pub data PhraseView is Json {
 }
 
 pub fn cards_for(wording: Wording) -> List<Card> {
-  cards.produced_by(wording) catch _ {
+  produced = cards.produced_by(wording) catch _ {
     fail error.bad_request("missing_word has to be one word of the text", code: "word_not_in_text")
   }
+
+  error.check(produced.all(card => answers.length(card.answer) > 0), "an answer has to be visible")
+  produced
 }
 
 fn find(instructor: Instructor, edit tx: Tx, id: Int) -> Phrase {

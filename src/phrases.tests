@@ -30,6 +30,8 @@ test "a phrase that can't make its cards is refused" {
     for body in [
       `{"text":"Roger"}`,
       `{"text":"Roger","meaning":"?!"}`,
+      `{"text":"Roger","meaning":"\u200b"}`,
+      `{"text":"Roger - out","meaning":"Received","missing_word":"\u200b"}`,
       `{"text":"Roger","meaning":"Received","missing_word":"wilco"}`,
       `{"text":"Roger","meaning":"Received\u0000"}`,
     ] {

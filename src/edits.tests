@@ -216,6 +216,17 @@ test "a split needs parts that can be told apart, and is all or nothing" {
   })
 }
 
+test "a part's context isn't taken for the end of its text" {
+  with_server(() => {
+    school = new_school()
+    parts = [
+      `{"text":"Hold position","meaning":"Stop"}`,
+      `{"text":"Hold","context":"Position","meaning":"Where to circle"}`,
+    ]
+    expect school.split(school.teach(hold).id, parts).status() == 200
+  })
+}
+
 fn meaning_of(meaning: Str) -> Text {
   json.object().put("text", "Piece").put("meaning", meaning).finish()
 }

@@ -227,6 +227,27 @@ test "a part's context isn't taken for the end of its text" {
   })
 }
 
+test "a split is refused just if two parts have the same text and the same context" {
+  texts = ["Hold", "Hold short", "Hold short here"]
+  contexts: List<Text?> = [none, "short", "here", "short here"]
+  cues = texts.flat_map(text => contexts.map(context => (text, context)))
+  with_server(() => {
+    school = new_school()
+    for at, first in cues {
+      for second in cues[at..] {
+        shouted = ("{second.0.upper_ascii()}!", second.1.map(context => "({context})"))
+        parts = [first, shouted].map(((text, context)) => {
+          json.object().put("text", text).put("context", context).put("meaning", "Stop").finish()
+        })
+
+        id = school.ida.post("/phrases", hold).int_at("id")
+        expect school.split(id, [parts[0], parts[1]]).status()
+          == if first == second { 400 } else { 200 }
+      }
+    }
+  })
+}
+
 fn meaning_of(meaning: Str) -> Text {
   json.object().put("text", "Piece").put("meaning", meaning).finish()
 }

@@ -92,14 +92,17 @@ data Split is Json { into: Parts }
 
 fn split(editor: Editor, edit tx: Tx, id: Int, wanted: Split) -> Outcome {
   // A trainee who's shown a card has to be able to tell which part it asks about.
-  shown = wanted.into.map(part => "{part.text} {part.context else ""}")
-  for at, cue in shown {
-    if shown[..at].any(earlier => answers.are_same(earlier, cue)) {
+  for at, part in wanted.into {
+    if wanted.into[..at].any(earlier => look_alike(earlier, part)) {
       fail error.bad_request("the parts have to differ in text or context", code: "parts_alike")
     }
   }
 
   replace_phrases(editor, edit tx, :split, [id], wanted.into)
+}
+
+fn look_alike(a: Wording, b: Wording) -> Bool {
+  answers.are_same(a.text, b.text) and answers.are_same(a.context else "", b.context else "")
 }
 
 // Retires the old phrases, and puts each new one in every deck that had any of them.

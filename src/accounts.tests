@@ -19,3 +19,10 @@ test "only admins add accounts and hand out tokens, and a new token ends the las
     expect ida.client.get("/accounts").status() == 401
   })
 }
+
+test "the first admin isn't told that ADMIN_TOKEN has been replaced" {
+  with_server(() => {
+    expect admin().post("/accounts/1/token", "").status() == 409
+    expect admin().get("/accounts").status() == 200
+  })
+}

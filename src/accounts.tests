@@ -26,3 +26,22 @@ test "the first admin isn't told that ADMIN_TOKEN has been replaced" {
     expect admin().get("/accounts").status() == 200
   })
 }
+
+test "each account has just one token that works, however many are asked for" {
+  with_server(() => {
+    issuer = add_person("al", "admin").client
+    first_admin = scene.Person { id: 1, client: admin() }
+    for person in [first_admin] + Role.all.map(role => add_person(role.name, role.name)) {
+      var holders: List<scenarios.TestClient> = [person.client]
+      for _ in 0..2 {
+        issued = issuer.post("/accounts/{person.id}/token", "")
+        if issued.status() == 201 {
+          holders.push(scene.with_token("holder", issued.text_at("token")))
+        }
+
+        working = holders.map(holder => holder.get("/decks").status() != 401)
+        expect working.count(works => works) == 1 and working.last() == some(true)
+      }
+    }
+  })
+}

@@ -40,7 +40,7 @@ done once, apart from issuing a token.
 | Who | Route | |
 |-|-|-|
 | Admin | `POST /accounts` | `{name, role}`, where the role is `trainee`, `instructor` or `admin` |
-| | `POST /accounts/:id/token` | Issues a token, and ends the last one |
+| | `POST /accounts/:id/token` | Issues a token, and ends the last one. Account 1's is ADMIN_TOKEN, so that gets 409 |
 | Instructor or admin | `GET /accounts` | |
 | | `POST /phrases`, `GET /phrases/:id`, `GET /phrases` | Takes a wording. The list takes `?search=` and `?deck_id=` |
 | | `PATCH /phrases/:id` | **Fixes** the fields that are sent. A null clears an optional one |

@@ -42,7 +42,7 @@ fn as_trainee(caller: http.SignedIn<Text>) -> Trainee {
 pub fn account_id(caller_id: Str) -> Int { caller_id.to_int() else panic("sign_in gives numbers") }
 
 // The first migration adds this account.
-const admin_id: Str = "1"
+pub const first_admin_id = 1
 
 data TokenOwner is Row { id: Int, role: Role }
 
@@ -53,7 +53,7 @@ pub fn sign_in(request: http.SignInRequest, admin_token: keys.Key) -> auth.SignI
   }
 
   if proof is not none {
-    return auth.by_proof_lookup(proof, _ => :found(copy admin_id, Int(Role.admin)))
+    return auth.by_proof_lookup(proof, _ => :found("{first_admin_id}", Int(Role.admin)))
   }
 
   auth.by_hash(request.bearer(), hash => {

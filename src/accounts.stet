@@ -1,4 +1,5 @@
 // Admins add accounts, and hand out their tokens.
+import error
 import json { Json }
 import sql { Row }
 import server/auth
@@ -35,6 +36,10 @@ fn add_account(admin: Admin, edit tx: Tx, new: NewAccount) -> Created<Added> {
 
 // The account's last token stops working.
 fn replace_token(admin: Admin, edit tx: Tx, id: Int) -> http.Response {
+  if id == access.first_admin_id {
+    fail error.conflict("change ADMIN_TOKEN to replace this token", code: "token_is_a_setting")
+  }
+
   token = auth.new_token()
   tx.must_change(
     "update {access.accounts_to_change(admin)} set token_hash = {token.hash} where id = {id}"

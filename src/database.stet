@@ -216,5 +216,14 @@ pub Migrations is db.Schema {
         drop sequence review_id_seq
         """,
     ).block_rollback(),
+    // The first admin's token is ADMIN_TOKEN, and a stored one would outlast a change to that.
+    db.step(
+      "first_admin_has_no_stored_token",
+      """
+        update account set token_hash = null where id = 1;
+        alter table account add constraint first_admin_has_no_stored_token
+          check (id <> 1 or token_hash is null)
+        """,
+    ),
   ]
 }

@@ -182,3 +182,13 @@ test "a card that the first release merged remembers the answers of those before
     expect fixed.json_at("ended_card_ids") == ended
   })
 }
+
+test "a token that was once issued for the first admin is ended, and no other is" {
+  issued: Sql = """
+    insert into account (name, role) values ('al', 'admin');
+    update account set token_hash = int8send(id)
+    """
+  test_db.run(main.main, Migrations.steps[..13], inserts: [issued], () => {
+    expect test_db.rows("select id from account where token_hash is not null") == [["2"]]
+  })
+}

@@ -11,7 +11,7 @@ pub fn are_same(a: Str, b: Str) -> Bool {
   claim if a == b { result }
 
   // A change of case makes no difference, and nor does adding, dropping or changing punctuation.
-  claim if unicode.name_key(a) == unicode.name_key(b) { result }
+  claim if unicode.name_key(visible(a)) == unicode.name_key(visible(b)) { result }
   claim if unpunctuated(folded(a)) == unpunctuated(folded(b)) { result }
 
   // No change to a letter or a digit is ever overlooked.
@@ -54,12 +54,12 @@ pub fn is_between_words(chars: [Char], at: Int) -> Bool {
 // "take-off" is both "takeoff" and "take off", but "a part" isn't "apart".
 fn can_swap(a: Gap, b: Gap) -> Bool { a == b or a == :punctuation or b == :punctuation }
 
-pub fn folded(text: Str) -> List<Char> { visible_chars(unicode.name_key(text)) }
+pub fn folded(text: Str) -> List<Char> { unicode.name_key(visible(text)).char_list() }
 
 // Pasted text may have soft hyphens and zero-width spaces, which a trainee can neither see nor
 // type.
-pub fn visible_chars(text: Str) -> List<Char> {
-  text.char_list().filter(char => not unicode.is_default_ignorable(char))
+pub fn visible(text: Str) -> Text {
+  Text.from_chars(text.char_list().filter(char => not unicode.is_default_ignorable(char)))
 }
 
 spec fn spelling(chars: [Char]) -> [Char] { chars.filter(char => is_letter_or_digit(char)) }

@@ -9,6 +9,7 @@ test "case and punctuation are ignored" {
     ("pilot`s", "pilots"),
     ("  “Say   again” — over ", "say again over"),
     ("DÉGAGÉ", "de\u{301}gage\u{301}"),
+    ("DÉGAGÉ", "de\u{200d}\u{301}gagé"),
     ("Climb to 1,000.", "climb to 1000"),
     ("FL-350", "fl350"),
     ("wait...5", "wait 5"),

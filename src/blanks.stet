@@ -8,7 +8,7 @@ pub data WordNotInText {}
 const blank: Str = "____"
 
 pub fn blank_out(text: Str, missing_word: Str) -> Text {
-  visible = Text.from_chars(answers.visible_chars(text))
+  visible = answers.visible(text)
   words = unicode.words(visible)
   if not words.any(word => are_same(word, missing_word)) { fail WordNotInText {} }
   hide_uses(pieces_of(words.join(" ")), missing_word).join("")

@@ -14,6 +14,7 @@ test blank_out {
   "DÉGAGÉ,de\u{301}gage\u{301} dégagé degage", "dégagé" => "____,____ ____ degage"
 }
 
+expect blank_out("a\u{200d}\u{301}", "a\u{200d}\u{301}") == "____"
 expect blank_out("Cross the threshold", "hold") fails WordNotInText {}
 expect blank_out("Hold short", "hold short") fails WordNotInText {}
 expect blank_out("Don't cross", "t") fails WordNotInText {}

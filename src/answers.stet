@@ -56,8 +56,7 @@ fn can_swap(a: Gap, b: Gap) -> Bool { a == b or a == :punctuation or b == :punct
 
 pub fn folded(text: Str) -> List<Char> { unicode.name_key(visible(text)).char_list() }
 
-// Pasted text may have soft hyphens and zero-width spaces, which a trainee can neither see nor
-// type.
+// Pasted text may have soft hyphens and zero-width spaces, which a trainee can't see or type.
 pub fn visible(text: Str) -> Text {
   Text.from_chars(text.char_list().filter(char => not unicode.is_default_ignorable(char)))
 }
@@ -86,7 +85,6 @@ fn signs(chars: [Char]) -> List<Sign> {
     proof space_is_nothing_else(char)
     if counts(chars, at) {
       found.push(Sign { gap: if found.is_empty() { :nothing } else { gap }, char: as_typed(char) })
-
       gap = :nothing
     } else if char.is_space() or parts_numbers(chars, at) {
       gap = :space
@@ -124,6 +122,10 @@ fn is_dash(char: Char) -> Bool {
 // A manual's typesetting or a phone's keyboard may give a mark another form than its key has.
 fn as_typed(char: Char) -> Char {
   claim result == char or (result is '-' | '\'' | '"' and not is_letter_or_digit(char))
+
+  // The claims above see marks through this, so it mustn't hide a symbol or a point from them.
+  claim result == char or char == '−' or is_punctuation(char)
+  claim if char is '.' | ',' | ':' | '/' { result == char }
 
   if is_dash(char) { return '-' }
   match char {

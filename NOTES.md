@@ -4,6 +4,16 @@
 - **Is the point in 118.5 punctuation?** If it were, correcting a frequency to 11.85 would keep the
   card's history, and a trainee who typed 1185 would be marked right. So a mark that's part of a
   number counts as part of the answer. The cost is that changing 7-7-0-0 to 7700 starts a card afresh.
+- **Should other marks that carry meaning count?** They're taken as punctuation, as SPEC.md says. So "-RA"
+  (light rain) is "RA", "M.82" is "M82", "ISA-10" is "ISA 10", 5' is 5", and "118,500" is 118500. Such an
+  edit keeps the history, and such an answer is marked right. Counting them would make FL-350 differ from
+  FL350. The other way, a dash between a mark and a digit is a minus sign, so "(ILS)-27" isn't "ILS-27".
+- **Has a trainee who crams shown that they can remember a card?** Rule 4 counts the time since their last
+  mistake, however often they looked in between. So right answers on 64 days running put a card off for
+  64 days, though it was never left for more than one. An early answer could restart the wait instead.
+- **Should a missing-word card that gives itself away, or can't be answered, be refused?** It isn't. A
+  context may show the missing word, and splitting into "Turn left" and "Turn right" may give two cards
+  that both ask "Turn ____".
 - **May two small edits change an answer?** "a part" to "a-part" to "apart" changes only punctuation
   each time, yet ends at another answer, so the halves of rule 1 disagree. The safer half wins, and the
   second edit starts the card afresh. The cost is that "take off" to "take-off" to "takeoff" does too.
@@ -41,6 +51,8 @@
   blanked, even one that only punctuation sets apart, as in "mayday,mayday" or "pilot's", or one with a
   space for its hyphen. Part of a number isn't a use. The context is shown as it's written.
 - A history only passes between cards of the same kind. Changing just a prompt keeps it.
+- An earlier release may have carried a history to what now counts as another answer, as from "2--3" to
+  "23". If the card remembers that, it starts afresh at its phrase's next edit, whatever that changes.
 - A fix keeps the ids of the phrase and its surviving cards. A merge or a split makes new ones, in
   every deck that had an old phrase. The old phrase then shows `replaced_by`, and editing it gets 409.
 - A merge takes 2 to 10 phrases. A split makes 2 to 10, which have to differ in text or context.
@@ -54,6 +66,7 @@
 - Reviews are timed by the database's clock. Two at the same moment go in the order they were saved.
 - Each trainee's reviews have their own series of ids, so those say nothing of anyone else's.
 - A typed answer has up to 1,000 characters. A trainee may answer one card 100 times in 24 hours.
+  Answers to the cards that it came from are counted apart.
 
 **Revisits**
 - A taught lesson needs a revisit while its deck has a card that neither was taught in that lesson

@@ -67,11 +67,12 @@ answer before a card is due changes nothing. NOTES.md has the finer rules.
 
 ## How sure it is
 **Proved,** of the functions that make each decision, for the calls that return:
-- Two answers are the same if they differ only in case, or in punctuation that isn't part of a number.
-  They never are if they differ in a letter, a digit, a symbol or a number's marks, or if neither has
-  punctuation and their words are divided differently. Folding case is left to the Unicode library,
-  and is only tested. So are a mark that stands for a space, and some cases of which marks belong to a
-  number: a comma between digits, and a minus sign or a point that touches a word or another mark.
+- Two answers are the same if they differ only in case, or in punctuation that's neither part of a number
+  nor between two. They never are if they differ in a letter, a digit, a symbol or a number's marks, or
+  if neither has punctuation and their words are divided differently. The forms of a dash or of a quote
+  count as one mark. These parts are only tested: folding case, ignoring invisible characters, a mark
+  that stands for a space, keeping two numbers apart, and whether a number includes a comma, or a minus
+  sign or a point that touches a word or another mark.
 - Of the cards before an edit, a new card carries on exactly those of its kind whose answers, present
   and earlier, are all the same as its own. So however many edits carry a history on, it ends on a card
   with the same answer as it began with. Passing that decision to the database is only tested.
@@ -91,13 +92,16 @@ that breaks it is rolled back.
   answers it remembers, and of all that those had taken on. That never changes afterwards.
 - A card forgets no answer that it has had. A retired card is never changed, and a review is never
   changed or deleted.
+- No token is stored for the first admin, whose only one is ADMIN_TOKEN.
 
 The first release kept no record of an answer that a fix overwrote, so those aren't remembered. Its
 schedules are checked when they're next written, and its prompts are blanked again at their next edit.
+Until then one may show its answer. `PATCH /phrases/:id` with `{}` mends that.
 
 **Only tested:** that valid requests are accepted, what replies show, which cards a trainee has, which
-lessons need a revisit, and who may do what. The tests compare the server with a plain model on
-generated courses, race edits against answers, and crash it during a merge. One plays a scene with and
-without a trainee's answer, and finds that a classmate is sent just the same. test/large_school.py runs
-the built program with 1,000 trainees and 3,000 phrases. There the largest merge, of 300,000 reviews,
-and the largest split each take about three quarters of a second, and answers wait for them.
+lessons need a revisit and because of which edits, and who may do what. The tests compare the server
+with a plain model on generated courses, race edits against answers, and crash it during a merge. One
+plays a scene with and without a trainee's answer, and finds that a classmate is sent just the same.
+test/large_school.py runs the built program with 1,000 trainees and 3,000 phrases. There the largest
+merge, of 300,000 reviews, and the largest split each take about three quarters of a second, and
+answers wait for them.

@@ -192,3 +192,48 @@ test "a token that was once issued for the first admin is ended, and no other is
     expect test_db.rows("select id from account where token_hash is not null") == [["2"]]
   })
 }
+
+// What the second release left after Ann answered "____ short", and was taught a split of "Turn
+// left or right" that would now be refused. The database checks these rows together, so they're one
+// statement.
+const second_release_rows: Sql = """
+  do $$ begin
+  insert into account (name, role) values ('ann', 'trainee');
+  insert into edit (kind, instructor_id, made_at) values ('split', 1, now());
+  insert into phrase (text, context, meaning, missing_word, made_by, retired_by) values
+    ('Hold short', 'Told to HOLD, at a holding point', 'Stop before', 'hold', null, null),
+    ('Turn left or right', null, 'Go either way', null, null, 1),
+    ('Turn left', null, 'Go to port', 'left', 1, null),
+    ('Turn right', null, 'Go to starboard', 'right', 1, null);
+  insert into card (phrase_id, kind, prompt, answer, made_by, retired_by)
+    select id, 'meaning', text, meaning, made_by, retired_by from phrase order by id;
+  insert into card (phrase_id, kind, prompt, answer, made_by) values
+    (1, 'missing_word', '____ short', 'hold', null),
+    (3, 'missing_word', 'Turn ____', 'left', 1),
+    (4, 'missing_word', 'Turn ____', 'right', 1);
+  insert into card_source select id, id from card;
+  insert into deck (name) values ('Basics');
+  insert into deck_phrase select 1, id from phrase where retired_by is null;
+  insert into class (name) values ('Spring');
+  insert into enrollment values (1, 2);
+  insert into lesson (class_id, deck_id, title, taught_at, last_edit_id) values (1, 1, 'One', now(), 1);
+  insert into taught_card select 1, id from card where retired_by is null;
+  insert into review values (1, 2, 5, '2027-02-01 09:00Z', true);
+  insert into schedule values (5, 2, 1, '2027-02-02 09:00Z');
+  end $$
+  """
+
+test "a stored context is blanked with no edit, and stored cards are otherwise as they were" {
+  test_db.run(main.main, Migrations.steps, inserts: [second_release_rows], () => {
+    ann = scene.with_token("ann", scene.admin().post("/accounts/2/token", "").text_at("token"))
+    card = scene.listed_card(ann, 5)
+    expect card.at("level").int() == 1 and card.at("due_at").text() == "2027-02-02T09:00:00.000Z"
+    expect scene.marks(ann, 5) == [true]
+    for id in [6, 7] {
+      expect scene.listed_card(ann, id).at("prompt").text() == "Turn ____"
+    }
+
+    expect scene.admin().get("/classes/1/revisits").json_at("items") == "[]"
+    expect card.at("context").text() == "Told to ____, at a holding point"
+  })
+}

@@ -100,3 +100,13 @@ pub fn School.merge(self, ids: [Int], into: Str) -> Reply {
 pub fn School.split(self, id: Int, into: [Str]) -> Reply {
   @ida.post("/phrases/{id}/split", "\{\"into\":[{into.join(",")}]}")
 }
+
+// Returns one card as `GET /cards` shows it to the trainee.
+pub fn listed_card(trainee: TestClient, card_id: Int) -> json.Doc {
+  listed = json.parse(trainee.get("/cards").body)
+  for card in listed.at("items").items() {
+    if card.at("id").int() == card_id { return json.parse(card.json()) }
+  }
+
+  panic("the trainee has no such card")
+}

@@ -1,7 +1,7 @@
 import keys
 import tasks
 import server/scenarios { day, move_clock }
-import ./scene { add_person, answer, new_class, new_deck, new_school, with_server }
+import ./scene { add_person, answer, listed_card, new_class, new_deck, new_school, with_server }
 
 with scenarios
 with Keys, KeyChecks = scene.server_keys()
@@ -65,6 +65,44 @@ test "a phrase that was pasted with invisible characters can be answered, and ti
     expect scene.marks(ann, taught.card("meaning")) == [true]
     expect school.ida.get("/classes/{school.class}/revisits").json_at("items") == "[]"
     expect taught.shown.text_at("cards.1.prompt") == "____ ____"
+  })
+}
+
+const hold_short: Str = """
+  \{"text": "Hold short", "meaning": "Stop before", "missing_word": "hold",
+    "context": "Told to HOLD, at a holding point"}
+  """
+
+test "the missing word is blanked in its own card's context, and nowhere else" {
+  with_server(() => {
+    school = new_school()
+    (ann, taught) = (school.ann.client, school.teach(hold_short))
+    card = listed_card(ann, taught.card("missing_word"))
+    expect card.at("prompt").text() == "____ short"
+    expect card.at("context").text() == "Told to ____, at a holding point"
+
+    written = "Told to HOLD, at a holding point"
+    expect listed_card(ann, taught.card("meaning")).at("context").text() == written
+    expect school.ida.get("/phrases/{taught.id}").text_at("context") == written
+  })
+}
+
+test "a context's blanks follow a fix, and a card keeps its history through one" {
+  with_server(() => {
+    school = new_school()
+    (ann, taught) = (school.ann.client, school.teach(hold_short))
+    (id, path) = (taught.card("missing_word"), "/phrases/{taught.id}")
+    marked = answer(ann, id, "hold")
+
+    expect school.ida.patch(path, `{"context":"Hold"}`).status() == 200
+    card = listed_card(ann, id)
+    expect card.at("context").text() == "____"
+    expect card.at("level").int() == 1 and scene.marks(ann, id) == [true]
+    expect card.at("due_at").text() == marked.text_at("schedules.0.due_at")
+
+    fixed = school.ida.patch(path, `{"missing_word":"short"}`)
+    new_card = listed_card(ann, scene.card_in(fixed.json_at("phrases.0"), "missing_word"))
+    expect new_card.at("prompt").text() == "Hold ____" and new_card.at("context").text() == "Hold"
   })
 }
 

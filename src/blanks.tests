@@ -1,3 +1,8 @@
+import json
+import keys
+import server/scenarios
+import ./scene
+
 test blank_out {
   "Cleared for take-off.", "TAKEOFF"                    => "Cleared for ____."
   "Stop immediately, “stop”!", "stop"                   => "____ immediately, “____”!"
@@ -49,6 +54,34 @@ test "every use is blanked and all else is left, whatever stands between the wor
   }
 
   expect blank_out("{text}now", "take-off") == "{prompt}now"
+}
+
+type Context = List<(Word, Between)> where it.size <= 12
+
+test "a trainee sees a context's other words, and its uses only on the other kinds of card" (
+  contexts: [Context; 8],
+) with scenarios, Keys, KeyChecks = scene.server_keys() {
+  scene.with_server(() => {
+    school = scene.new_school()
+    taught = school.teach(
+      `{"text":"Take-off","meaning":"Takeoff","missing_word":"take-off","reply":"Takeoff"}`
+    )
+    for words in contexts {
+      var written = "", blanked = ""
+      for (word, between) in words {
+        written.add("{word.text}{between.text}")
+        blanked.add("{if word.is_use { "____" } else { word.text }}{between.text}")
+      }
+
+      body = json.object().put("context", "{written}now").finish()
+      expect school.ida.patch("/phrases/{taught.id}", body).text_at("phrases.0.context")
+        == "{written}now"
+      for (kind, shown) in [("meaning", written), ("missing_word", blanked), ("reply", written)] {
+        expect scene.listed_card(school.ann.client, taught.card(kind)).at("context").text()
+          == "{shown}now"
+      }
+    }
+  })
 }
 
 test "no invisible character keeps a use from being blanked, wherever it comes" {

@@ -15,7 +15,7 @@ type Word = stop | go
 type Pick = Int where 0 <= it <= 5
 type OneOfTwo = Int where 0 <= it <= 1
 type OneOfFour = Int where 0 <= it <= 3
-data Answers { meaning: Word, missing_word: Word?, reply: Word?, is_shouted: Bool }
+data Answers { meaning: Word, missing_word: Word?, reply: Word?, context: Word?, is_shouted: Bool }
 type Several = Int where 2 <= it <= 4
 
 type Action =
@@ -37,6 +37,7 @@ data ModelCard {
   id: Int,
   kind: Text,
   answer: Word,
+  context: Text?,  // As a trainee is shown it.
   reviews: List<ModelReview>,
   taught_in: Set<Int>,
   came_from: Set<Int>,      // The ids of the cards that it carries on, however many edits ago.
@@ -63,8 +64,17 @@ fn Answers.by_kind(self) -> List<(Text, Word?)> {
   [("meaning", some(@meaning)), ("missing_word", @missing_word), ("reply", @reply)]
 }
 
+fn spelled(word: Word, hidden: Word?) -> Text {
+  if hidden == some(word) { "____" } else { "{word.name}" }
+}
+
+fn Answers.context_line(self, hidden: Word?) -> Text? {
+  @context.map(word => "Told to {spelled(word, hidden)}")
+}
+
 fn wording(title: Str, answers: Answers) -> Text {
-  var fields = json.object().put("text", "{title}: stop or go")
+  var fields =
+    json.object().put("text", "{title}: stop or go").put("context", answers.context_line(none))
   for (kind, expected) in answers.by_kind() {
     written = expected.map(word => if answers.is_shouted {
       "{word.name.upper_ascii()}!"
@@ -96,6 +106,7 @@ fn successor(before: [ModelPhrase], answers: Answers, shown: Str) -> ModelPhrase
       id: card_in(shown, kind),
       kind,
       answer: word,
+      context: answers.context_line(hidden: if kind == "missing_word" { expected } else { none }),
       reviews: [],
       taught_in: Set(),
       came_from: Set(),
@@ -133,7 +144,14 @@ fn new_course() -> Course {
     course.lessons.push(ModelLesson { id, class, deck })
   }
 
-  answers = Answers { meaning: :stop, missing_word: :stop, reply: :go, is_shouted: false }
+  answers = Answers {
+    meaning: :stop,
+    missing_word: :stop,
+    reply: :go,
+    context: :stop,
+    is_shouted: false,
+  }
+
   for _ in 0..3 {
     shown = ida.post("/phrases", wording("First", answers)).body
     course.phrases.push(successor([], answers, shown))
@@ -353,8 +371,13 @@ fn list_all<T: Owned>(client: TestClient, path: Str, read_item: fn(json.Node) ->
 fn Course.compare_cards(self, trainee: Int) {
   client = @trainees[trainee].client
   cards = @cards_for(trainee).sorted_by(card => card.id)
-  listed = list_all(client, "/cards", item => (item.at("id").int(), schedule_in(item)))
-  expect listed.sorted_by(item => item.0) == cards.map(card => (card.id, card.schedule(trainee)))
+  listed = list_all(
+    client,
+    "/cards",
+    item => (item.at("id").int(), item.at("context").opt_text(), schedule_in(item)),
+  )
+  expect listed.sorted_by(item => item.0)
+    == cards.map(card => (card.id, card.context, card.schedule(trainee)))
   for card in cards {
     shown = json.parse(client.get("/cards/{card.id}/reviews").body)
     expect shown.at("reviews")
@@ -418,6 +441,7 @@ fn draw_answers(edit rng: random.Rng) -> Answers {
     meaning: draw_word(edit rng),
     missing_word: if rng.chance(0.8) { draw_word(edit rng) } else { none },
     reply: if rng.chance(0.5) { draw_word(edit rng) } else { none },
+    context: if rng.chance(0.5) { draw_word(edit rng) } else { none },
     is_shouted: rng.chance(0.5),
   }
 }

@@ -11,9 +11,8 @@
 - **Has a trainee who crams shown that they can remember a card?** Rule 4 counts the time since their last
   mistake, however often they looked in between. So right answers on 64 days running put a card off for
   64 days, though it was never left for more than one. An early answer could restart the wait instead.
-- **Should a missing-word card that gives itself away, or can't be answered, be refused?** It isn't. A
-  context may show the missing word, and splitting into "Turn left" and "Turn right" may give two cards
-  that both ask "Turn ____".
+- **Should a missing-word card that can't be answered be refused?** It isn't. Splitting into "Turn left"
+  and "Turn right" may give two cards that both ask "Turn ____".
 - **May two small edits change an answer?** "a part" to "a-part" to "apart" changes only punctuation
   each time, yet ends at another answer, so the halves of rule 1 disagree. The safer half wins, and the
   second edit starts the card afresh. The cost is that "take off" to "take-off" to "takeoff" does too.
@@ -33,6 +32,7 @@
 5. As an instructor, I'm told of each lesson that now has a card which the class wasn't taught in it,
    and of no other lesson.
 6. Only instructors change what's taught, and no other trainee sees or adds to my reviews.
+7. A missing-word card never shows me its answer in its context.
 
 ## Other rules
 **Answers**
@@ -49,7 +49,10 @@
 - Each field of a wording has up to 300 characters, and more than punctuation. A name has up to 100.
 - The missing word is one whole word of the text, as spaces divide it. Every use of it in the text is
   blanked, even one that only punctuation sets apart, as in "mayday,mayday" or "pilot's", or one with a
-  space for its hyphen. Part of a number isn't a use. The context is shown as it's written.
+  space for its hyphen. Part of a number isn't a use.
+- A trainee's missing-word card has its context blanked by the same rule, whenever the phrase was stored.
+  Like a prompt, a context with a blank is shown with single spaces and no invisible characters. One with
+  no use of the word is shown exactly as it's written, as it is on other cards and to instructors.
 - A history only passes between cards of the same kind. Changing just a prompt keeps it.
 - An earlier release may have carried a history to what now counts as another answer, as from "2--3" to
   "23". If the card remembers that, it starts afresh at its phrase's next edit, whatever that changes.

@@ -54,7 +54,7 @@ done once, apart from issuing a token.
 | | `POST /lessons/:id/taught` | Gives the class the deck's cards. Send it again after a revisit |
 | | `GET /classes/:id/revisits` | The lessons to revisit, each with the edits that led to that, and who made them |
 | | `GET /lessons/:id/untaught-cards` | What to teach in that revisit |
-| Trainee | `GET /cards` | Soonest first, and then new cards. `?due=true` leaves out those that can wait |
+| Trainee | `GET /cards` | Soonest first, and then new cards. `?due=true` leaves out those that can wait. A missing-word card has its word blanked in the context too |
 | | `POST /cards/:id/reviews` | Marks `{answer}`, ignoring case and punctuation, and sets the next review |
 | | `GET /cards/:id/reviews` | The card's history |
 
@@ -80,8 +80,10 @@ answer before a card is due changes nothing. NOTES.md has the finer rules.
   in the database is only tested.
 - The schedule that's worked out from a history follows the spacing rule. Its wait is never more than
   a day longer than the time from the trainee's last mistake, or first review, to their latest review.
-- No single word that's left showing in a missing-word prompt is the missing word. Cutting the text
-  into words, blanking a use of several, such as "take-off", and leaving the rest alone are only tested.
+- No single word that blanking leaves showing is the missing word, and other kinds of card have their
+  context as it's written. These parts are only tested: that a missing-word card's prompt and context
+  are blanked, cutting them into words, blanking a use of several, such as "take-off", and leaving the
+  rest alone.
 
 **Checked by the database** at run time, whichever route writes. None of this is proved, and a write
 that breaks it is rolled back.
@@ -104,4 +106,5 @@ with a plain model on generated courses, race edits against answers, and crash i
 plays a scene with and without a trainee's answer, and finds that a classmate is sent just the same.
 test/large_school.py runs the built program with 1,000 trainees and 3,000 phrases. There the largest
 merge, of 300,000 reviews, and the largest split each take about three quarters of a second, and
-answers wait for them.
+answers wait for them. Contexts are blanked as cards are listed, which adds a few milliseconds to a page,
+or about half a second if all 100 cards have the slowest wording that we could find.

@@ -1,5 +1,5 @@
-// Makes a missing-word card's prompt. Every use of the word is blanked, or one would give another
-// away.
+// Blanks a missing-word card's prompt and context. Every use of the word is blanked, or one would
+// give another away.
 import unicode
 import ./answers { are_same }
 
@@ -8,11 +8,21 @@ pub data WordNotInText {}
 const blank: Str = "____"
 
 pub fn blank_out(text: Str, missing_word: Str) -> Text {
-  visible = answers.visible(text)
-  words = unicode.words(visible)
-  if not words.any(word => are_same(word, missing_word)) { fail WordNotInText {} }
-  hide_uses(pieces_of(words.join(" ")), missing_word).join("")
+  line = tidied(text)
+  if not unicode.words(line).any(word => are_same(word, missing_word)) { fail WordNotInText {} }
+  blank_any_uses(line, missing_word)
 }
+
+// A text that has no use of the word is returned exactly as it's written.
+pub fn blank_any_uses(text: Str, missing_word: Str) -> Text {
+  // The first release accepted a word that can't be seen, which is the same answer as any space.
+  if answers.length(missing_word) == 0 { return text }
+  pieces = pieces_of(tidied(text))
+  shown = hide_uses(pieces, missing_word)
+  if shown == pieces { text } else { shown.join("") }
+}
+
+fn tidied(text: Str) -> Text { unicode.words(answers.visible(text)).join(" ") }
 
 // Cuts a text into its words and what lies between them. "take-off" is three pieces.
 fn pieces_of(text: Str) -> List<Text> {
@@ -38,7 +48,7 @@ fn hide_uses(pieces: [Text], word: Str) -> List<Text> {
   (lengths, wanted) = (pieces.map(piece => answers.length(piece)), answers.length(word))
   var shown = List<Text>(), at = 0
   while at < pieces.size {
-    if are_same(pieces[at], word) {
+    if lengths[at] == wanted and are_same(pieces[at], word) {
       shown.push(blank)
       at += 1
     } else if count_adding_up_to(lengths[at..], wanted) is some(count)

@@ -24,6 +24,13 @@ expect blank_out("Cross the threshold", "hold") fails WordNotInText {}
 expect blank_out("Hold short", "hold short") fails WordNotInText {}
 expect blank_out("Don't cross", "t") fails WordNotInText {}
 
+test blank_any_uses {
+  "Told to  ho\u{ad}ld", "hold"            => "Told to ____"
+  " A  hold\u{ad}ing\tpoint ____ ", "hold" => " A  hold\u{ad}ing\tpoint ____ "
+  "On 118.1 at -1", "1"                    => "On 118.1 at -1"
+  "Told to hold", "\u{200b}"               => "Told to hold"
+}
+
 table Word | text: Str    | is_use: Bool {
   plain    | "takeoff"    | true
   hyphened | "TAKE-OFF"   | true

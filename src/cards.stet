@@ -2,7 +2,7 @@
 import json { Json }
 import sql { Row }
 import ./answers
-import ./blanks { blank_out }
+import ./blanks { blank_any_uses, blank_out }
 
 pub type Line = Text
   where it.char_count() <= 300 and answers.has_content(it),
@@ -34,4 +34,12 @@ pub fn produced_by(wording: Wording) -> List<Card> {
   }
 
   cards
+}
+
+// Returns the phrase's context as a trainee sees it on this card. It isn't stored with the card.
+pub fn Card.shown_context(self, context: Text?) -> Text? {
+  claim if @kind != :missing_word { result == context }
+
+  if @kind != :missing_word { return context }
+  blank_any_uses(try context, @answer)
 }

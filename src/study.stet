@@ -2,6 +2,7 @@
 import error
 import json { Json }
 import sql { Row, Rows }
+import tasks
 import server/db { Page, Tx }
 import server/http { Created }
 import server/row
@@ -9,7 +10,7 @@ import server/row_ids { Id }
 import server/verbs { Verbs }
 import ./access { Answerer, Cards, Trainee }
 import ./answers
-import ./cards { Kind }
+import ./cards { Card, Kind }
 import ./history { Review }
 import ./inputs { Paging }
 import ./phrases { StoredCard }
@@ -23,7 +24,10 @@ pub fn add_routes(edit router: http.Router<Text>) {
 }
 
 // A card that has never been reviewed has no level or due time, and counts as due.
-data StudyCard is Json, Row {
+data ScheduledCard is Row { id: Int, card: Card, context: Text?, level: Level?, due_at: Moment? }
+
+// What a trainee is shown of that.
+data StudyCard is Json {
   id: Int,
   kind: Kind,
   prompt: Text,
@@ -35,14 +39,34 @@ data StudyCard is Json, Row {
 data Filter is http.Query { due: Bool = false }
 
 fn list_cards(trainee: Trainee, filter: Filter, paging: Paging) -> Page<StudyCard> {
-  var rows: Rows<StudyCard> = """
-    select card.id, card.kind, card.prompt, phrase.context, schedule.level, schedule.due_at
+  var rows: Rows<ScheduledCard> = """
+    select card.id, card.kind, card.prompt, card.answer, phrase.context, schedule.level,
+      schedule.due_at
     from {access.cards_to_study(trainee)}
     join {access.phrases_to_study(trainee)} on phrase.id = card.phrase_id
     left join {access.own_schedules(trainee)} on schedule.card_id = card.id
     """
   if filter.due { rows = rows.where("due_at is null or due_at <= now()") }
-  db.page<StudyCard>(rows, "due_at, id", paging.page())
+  page = db.page<ScheduledCard>(rows, "due_at, id", paging.page())
+  var items = List<StudyCard>()
+  for found in page.items {
+    // Blanking a page of the longest contexts takes more CPU time than a request gets in one turn.
+    _ = tasks.yield_now()
+    items.push(without_answer(found))
+  }
+
+  Page { items, next: page.next }
+}
+
+fn without_answer(found: ScheduledCard) -> StudyCard {
+  StudyCard {
+    id: found.id,
+    kind: found.card.kind,
+    prompt: found.card.prompt,
+    context: found.card.shown_context(found.context),
+    level: found.level,
+    due_at: found.due_at,
+  }
 }
 
 fn find_card(trainee: Trainee, edit tx: Tx, id: Int) -> StoredCard {

@@ -140,11 +140,28 @@ def edit_while_trainees_answer():
     timed(tokens[0], "POST", f"/cards/{card}/reviews", {"answer": "\U0001039f" * 1000})
 
 
+# A full page of missing-word cards, whose words and contexts are the slowest to compare.
+def list_slowest_contexts():
+    trainee = call(ADMIN, "POST", "/accounts", {"name": "Ann", "role": "trainee"})["id"]
+    token = call(ADMIN, "POST", f"/accounts/{trainee}/token")["token"]
+    deck, class_id = (call(ADMIN, "POST", path, {"name": "Slow"})["id"] for path in ["/decks", "/classes"])
+    call(ADMIN, "PUT", f"/classes/{class_id}/trainees/{trainee}")
+    lesson = call(ADMIN, "POST", f"/classes/{class_id}/lessons", {"title": "Slow", "deck_id": deck})["id"]
+    call(ADMIN, "POST", f"/lessons/{lesson}/taught")
+    wording = dict(text="a", meaning="a", missing_word="a".ljust(300, "\U0001039f"), context="b " * 149 + "A.")
+    for _ in range(100):
+        phrase = call(ADMIN, "POST", "/phrases", wording)
+        call(ADMIN, "PUT", f"/decks/{deck}/phrases/{phrase['id']}")
+        call(token, "POST", f"/cards/{phrase['cards'][1]['id']}/reviews", {"answer": "a"})  # It's now listed first.
+    assert [card["context"] for card in timed(token, "GET", "/cards")["items"]] == ["b " * 149 + "____."] * 100
+
+
 server = subprocess.Popen([os.environ["PROGRAM"]], env={**os.environ, "ADMIN_TOKEN": ADMIN})
 try:
     wait_until_up()
     fill()
     edit_while_trainees_answer()
+    list_slowest_contexts()
 finally:
     server.terminate()
     server.wait()

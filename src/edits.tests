@@ -248,6 +248,76 @@ test "a split is refused just if two parts have the same text and the same conte
   })
 }
 
+const left_or_right: Str = `{"text":"Turn left or right","meaning":"Go either way"}`
+
+fn turn(text: Str, missing_word: Text?, context: Text? = none) -> Text {
+  json.object()
+    .put("text", text)
+    .put("meaning", "Go that way")
+    .put("missing_word", missing_word)
+    .put("context", context)
+    .finish()
+}
+
+test "a split whose missing-word cards would look alike is refused, and changes nothing" {
+  (left, right) = (turn("Turn left", "left"), turn("Turn right", "right"))
+  parts = each(
+    [left, right][..],
+    [left, turn("TURN, right!", "right")][..],
+    [left, turn("Fly straight", "straight"), right][..],
+    [turn("Turn left", "left", "Going left"), turn("Turn right", "right", "Going right")][..],
+  )
+  with_server(() => {
+    school = new_school()
+    (ida, ann, whole) = (school.ida, school.ann.client, school.teach(left_or_right))
+    _ = answer(ann, whole.card("meaning"), "Go either way")
+    (shown, listed) = (ida.get("/phrases/{whole.id}").body, ann.get("/cards").body)
+
+    refused = school.split(whole.id, parts.map(part => part[..]))
+    expect refused.status() == 400 and refused.text_at("code") == "parts_alike"
+    expect refused.text_at("error").contains("a context would tell them apart")
+    expect ida.get("/phrases/{whole.id}").body == shown and ann.get("/cards").body == listed
+    expect ida.get("/classes/{school.class}/revisits").json_at("items") == "[]"
+  })
+}
+
+test "a context, or a blank in another place, tells missing-word cards apart" {
+  (first, second) = each(
+    (turn("Turn left", "left", "Port side"), turn("Turn right", "right", "Starboard side")),
+    (turn("Turn left", "left", "Port side"), turn("Turn right", "right")),
+    (turn("Turn left", "left"), turn("Right turn", "right")),
+  )
+  with_server(() => {
+    school = new_school()
+    expect school.split(school.teach(left_or_right).id, [first, second]).status() == 200
+  })
+}
+
+test "a fix, a new phrase or a merge may still make missing-word cards that look alike" {
+  with_server(() => {
+    school = new_school()
+    whole = school.teach(left_or_right)
+    parts = school.split(whole.id, [turn("Turn left", "left"), turn("Turn right", none)])
+    id = parts.int_at("phrases.1.id")
+    expect school.ida.patch("/phrases/{id}", `{"missing_word":"right"}`).status() == 200
+    added = school.teach(turn("Turn back", "back"))
+    expect school.merge([id, added.id], turn("Turn round", "round")).status() == 200
+  })
+}
+
+test "cards that look alike don't hide another reason to refuse a split" {
+  with_server(() => {
+    school = new_school()
+    (left, right, whole) =
+      (turn("Turn left", "left"), turn("Turn right", "right"), school.teach(left_or_right))
+    expect school.split(99, [left, right]).status() == 404
+    expect school.split(whole.id, [left, right, turn("Fly", "straight")]).text_at("code")
+      == "word_not_in_text"
+    _ = school.split(whole.id, [hold_on_ground, hold_in_air])
+    expect school.split(whole.id, [left, right]).status() == 409
+  })
+}
+
 fn meaning_of(meaning: Str) -> Text {
   json.object().put("text", "Piece").put("meaning", meaning).finish()
 }

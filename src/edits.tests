@@ -281,6 +281,34 @@ test "a split whose missing-word cards would look alike is refused, and changes 
   })
 }
 
+// X stands for the part's own missing word. An instructor may also type a blank.
+test "a split is refused just if its missing-word cards would show the same words and blanks" {
+  texts = ["Turn X", "X Turn", "Turn X X", "Turn ____ X"]
+  contexts: List<Text?> = [none, "X", "Go X", "X Go", "Go left"]
+  (text, context) = (each(texts), each(contexts))
+  with_server(() => {
+    school = new_school()
+    for other_text in texts {
+      for other_context in contexts {
+        first =
+          turn(text.replace("X", "left"), "left", context.map(line => line.replace("X", "left")))
+        second = turn(
+          shout(other_text.replace("X", "right")),
+          "right",
+          other_context.map(line => shout(line.replace("X", "right"))),
+        )
+
+        are_alike = text.replace("X", "____") == other_text.replace("X", "____")
+          and context.map(line => line.replace("left", "X")) == other_context
+        id = school.ida.post("/phrases", left_or_right).int_at("id")
+        expect school.split(id, [first, second]).status() == if are_alike { 400 } else { 200 }
+      }
+    }
+  })
+}
+
+fn shout(line: Str) -> Text { "({line.upper_ascii().replace(" ", ",  ")}!)" }
+
 test "a context, or a blank in another place, tells missing-word cards apart" {
   (first, second) = each(
     (turn("Turn left", "left", "Port side"), turn("Turn right", "right", "Starboard side")),

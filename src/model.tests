@@ -15,7 +15,16 @@ type Word = stop | go
 type Pick = Int where 0 <= it <= 5
 type OneOfTwo = Int where 0 <= it <= 1
 type OneOfFour = Int where 0 <= it <= 3
-data Answers { meaning: Word, missing_word: Word?, reply: Word?, context: Word?, is_shouted: Bool }
+
+data Answers {
+  meaning: Word,
+  missing_word: Word?,
+  reply: Word?,
+  context: Word?,
+  is_shouted: Bool,
+  is_terse: Bool,
+}
+
 type Several = Int where 2 <= it <= 4
 
 type Action =
@@ -68,13 +77,37 @@ fn spelled(word: Word, hidden: Word?) -> Text {
   if hidden == some(word) { "____" } else { "{word.name}" }
 }
 
+// A terse text has no title, so the parts of a split may look alike.
+fn Answers.text_line(self, title: Str, hidden: Word?) -> Text {
+  if @is_terse { return "Say {spelled(@missing_word else :stop, hidden)}" }
+  "{title}: {spelled(:stop, hidden)} or {spelled(:go, hidden)}"
+}
+
 fn Answers.context_line(self, hidden: Word?) -> Text? {
   @context.map(word => "Told to {spelled(word, hidden)}")
 }
 
+// No two parts may be written alike, or have missing-word cards that are shown alike.
+fn can_split_into(parts: [Answers]) -> Bool {
+  var written = Set<(Text, Text?)>(), shown = Set<(Text, Text?)>()
+  for at, part in parts {
+    if not written.add((part.text_line("Part {at}", none), part.context_line(none))) {
+      return false
+    }
+
+    hidden = part.missing_word else continue
+    if not shown.add((part.text_line("Part {at}", hidden), part.context_line(hidden))) {
+      return false
+    }
+  }
+
+  true
+}
+
 fn wording(title: Str, answers: Answers) -> Text {
-  var fields =
-    json.object().put("text", "{title}: stop or go").put("context", answers.context_line(none))
+  var fields = json.object()
+    .put("text", answers.text_line(title, none))
+    .put("context", answers.context_line(none))
   for (kind, expected) in answers.by_kind() {
     written = expected.map(word => if answers.is_shouted {
       "{word.name.upper_ascii()}!"
@@ -150,6 +183,7 @@ fn new_course() -> Course {
     reply: :go,
     context: :stop,
     is_shouted: false,
+    is_terse: false,
   }
 
   for _ in 0..3 {
@@ -281,9 +315,15 @@ fn Course.act(edit self, action: Action) {
       @follow_edit(before, [answers], merged)
     }
     :split(pick, count, choices) => {
-      (before, parts) = (@take_phrase(pick), choices[..count])
+      parts = choices[..count]
       wordings = List.filled_by(parts.size, at => wording("Part {at}", parts[at]))
-      @follow_edit([before], parts, @school.split(before.id, wordings.map(each => each[..])))
+      reply = @school.split(@phrases[pick % @phrases.size].id, wordings.map(each => each[..]))
+      if can_split_into(parts) {
+        before = @take_phrase(pick)
+        @follow_edit([before], parts, reply)
+      } else {
+        expect reply.status() == 400 and reply.text_at("code") == "parts_alike"
+      }
     }
     :study(trainee, pick, typed) => {
       for card in copy @phrases[pick % @phrases.size].cards { @send_answer(trainee, card, typed) }
@@ -443,6 +483,7 @@ fn draw_answers(edit rng: random.Rng) -> Answers {
     reply: if rng.chance(0.5) { draw_word(edit rng) } else { none },
     context: if rng.chance(0.5) { draw_word(edit rng) } else { none },
     is_shouted: rng.chance(0.5),
+    is_terse: rng.chance(0.4),
   }
 }
 

@@ -11,8 +11,6 @@
 - **Has a trainee who crams shown that they can remember a card?** Rule 4 counts the time since their last
   mistake, however often they looked in between. So right answers on 64 days running put a card off for
   64 days, though it was never left for more than one. An early answer could restart the wait instead.
-- **Should a missing-word card that can't be answered be refused?** It isn't. Splitting into "Turn left"
-  and "Turn right" may give two cards that both ask "Turn ____".
 - **May two small edits change an answer?** "a part" to "a-part" to "apart" changes only punctuation
   each time, yet ends at another answer, so the halves of rule 1 disagree. The safer half wins, and the
   second edit starts the card afresh. The cost is that "take off" to "take-off" to "takeoff" does too.
@@ -33,6 +31,7 @@
    and of no other lesson.
 6. Only instructors change what's taught, and no other trainee sees or adds to my reviews.
 7. A missing-word card never shows me its answer in its context.
+8. A split that's accepted never gives me two missing-word cards that look alike.
 
 ## Other rules
 **Answers**
@@ -59,6 +58,9 @@
 - A fix keeps the ids of the phrase and its surviving cards. A merge or a split makes new ones, in
   every deck that had an old phrase. The old phrase then shows `replaced_by`, and editing it gets 409.
 - A merge takes 2 to 10 phrases. A split makes 2 to 10, which have to differ in text or context.
+- Two missing-word cards look alike if their prompts do and their contexts do, as a trainee is shown them.
+  That takes as many blanks in each, and the same answer in each stretch before, between and after those.
+  A "____" that an instructor typed counts as a blank. A dash between a blank and a digit is a minus sign.
 - All instructors share all phrases, decks and classes.
 
 **Studying**

@@ -61,6 +61,12 @@ done once, apart from issuing a token.
 Each of the three edits replies with the resulting `phrases`, the `histories` that each card carries
 on, the `ended_card_ids` whose histories stop there, and the `lessons_to_revisit`.
 
+**Cards that look alike.** A split gets 400 with the code `parts_alike` if two parts have the same text
+and context, or if their missing-word cards would look alike, as two that ask "Turn ____" do. A context
+tells them apart, unless it too is alike once it's blanked. Only a split checks this, and only among its
+own parts. Adding, fixing and merging phrases don't, since duplicates are allowed, and stored phrases
+stay as they are. So a trainee may still have two cards that look alike.
+
 **The spacing rule.** A wrong answer puts a card at level 0, due in ten minutes. A right answer to a
 new or due card takes it up a level, and levels 1 to 7 wait 1, 2, 4, 8, 16, 32 and 64 days. A right
 answer before a card is due changes nothing. NOTES.md has the finer rules.
@@ -84,6 +90,9 @@ answer before a card is due changes nothing. NOTES.md has the finer rules.
   context as it's written. These parts are only tested: that a missing-word card's prompt and context
   are blanked, cutting them into words, blanking a use of several, such as "take-off", and leaving the
   rest alone.
+- The check of a split compares every two missing-word cards that it's given, and never passes two that
+  show just the same prompt and context. Giving it the right cards, and how it compares two that aren't
+  identical, are only tested.
 
 **Checked by the database** at run time, whichever route writes. None of this is proved, and a write
 that breaks it is rolled back.

@@ -24,6 +24,48 @@ pub fn blank_any_uses(text: Str, missing_word: Str) -> Text {
 
 fn tidied(text: Str) -> Text { unicode.words(answers.visible(text)).join(" ") }
 
+// What a trainee has to go on, as a missing-word card shows it. With no context, that's empty.
+pub data Cue { prompt: Text, context: Text }
+
+pub fn any_look_alike(cues: [Cue]) -> Bool {
+  claim result == any at, cue in cues {
+    any earlier in cues[..at] {
+      look_alike(earlier.prompt, cue.prompt) and look_alike(earlier.context, cue.context)
+    }
+  }
+
+  // A trainee is never left to guess between two cards that show just the same.
+  claim result or every at, cue in cues { not cues[..at].has(cue) }
+
+  for at, cue in cues {
+    for earlier in cues[..at] {
+      if look_alike(earlier.prompt, cue.prompt) and look_alike(earlier.context, cue.context) {
+        return true
+      }
+    }
+  }
+
+  false
+}
+
+// As answers, "Turn ____" and "____ turn" would be the same, since a blank is only punctuation. So
+// this compares what lies between the blanks, including any that an instructor typed.
+fn look_alike(a: Str, b: Str) -> Bool {
+  claim if a == b { result }
+
+  (left, right) = (between_blanks(a), between_blanks(b))
+  if left.size != right.size { return false }
+  for at, stretch in left {
+    if not are_same(stretch, right[at]) { return false }
+  }
+
+  true
+}
+
+fn between_blanks(shown: Str) -> List<Text> {
+  answers.visible(shown).split_text(blank).map(stretch => copy stretch)
+}
+
 // Cuts a text into its words and what lies between them. "take-off" is three pieces.
 fn pieces_of(text: Str) -> List<Text> {
   chars = text.char_list()

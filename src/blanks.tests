@@ -31,6 +31,18 @@ test blank_any_uses {
   "Told to hold", "\u{200b}"               => "Told to hold"
 }
 
+test look_alike {
+  "Turn ____", "TURN, “____”!"           => true
+  "Take-off at ____", "take off at ____" => true
+  "Say ____", "Say __\u{200b}__"         => true
+  "____ 1,000", "____ 1000"              => true
+  "____ 118.5", "____ 11.85"             => false
+  "____ -5", "____ 5"                    => false
+  "Turn ____", "____ turn"               => false
+  "Turn ____", "Turn ____ ____"          => false
+  "____", ""                             => false
+}
+
 table Word | text: Str    | is_use: Bool {
   plain    | "takeoff"    | true
   hyphened | "TAKE-OFF"   | true

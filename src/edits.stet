@@ -9,6 +9,7 @@ import server/row
 import server/verbs { Verbs }
 import ./access { Editor, Instructor }
 import ./answers
+import ./blanks { Cue }
 import ./cards { Wording }
 import ./phrases { InDeck, PhraseView }
 import ./progress
@@ -93,15 +94,28 @@ data Split is Json { into: Parts }
 fn split(editor: Editor, edit tx: Tx, id: Int, wanted: Split) -> Outcome {
   // A trainee who's shown a card has to be able to tell which part it asks about.
   for at, part in wanted.into {
-    if wanted.into[..at].any(earlier => look_alike(earlier, part)) {
+    if wanted.into[..at].any(earlier => are_written_alike(earlier, part)) {
       fail error.bad_request("the parts have to differ in text or context", code: "parts_alike")
     }
+  }
+
+  _ = phrases.find_current(editor.instructor, edit tx, id)  // A 404 or a 409 comes before this 400.
+  if blanks.any_look_alike(wanted.into.filter_map(part => missing_word_cue(part))) {
+    fail error.bad_request(
+      "two parts' missing-word cards would look alike, and a context would tell them apart if it differed in more than the missing word",
+      code: "parts_alike",
+    )
   }
 
   replace_phrases(editor, edit tx, :split, [id], wanted.into)
 }
 
-fn look_alike(a: Wording, b: Wording) -> Bool {
+fn missing_word_cue(part: Wording) -> Cue? {
+  card = try phrases.cards_for(part).first_where(card => card.kind == :missing_word)
+  Cue { prompt: card.prompt, context: card.shown_context(part.context) else "" }
+}
+
+fn are_written_alike(a: Wording, b: Wording) -> Bool {
   answers.are_same(a.text, b.text) and answers.are_same(a.context else "", b.context else "")
 }
 

@@ -1,23 +1,9 @@
 # Notes
 
 ## Open questions
-- **Is the point in 118.5 punctuation?** If it were, correcting a frequency to 11.85 would keep the
-  card's history, and a trainee who typed 1185 would be marked right. So a mark that's part of a
-  number counts as part of the answer. The cost is that changing 7-7-0-0 to 7700 starts a card afresh.
-- **Should other marks that carry meaning count?** They're taken as punctuation, as SPEC.md says. So "-RA"
-  (light rain) is "RA", "M.82" is "M82", "ISA-10" is "ISA 10", 5' is 5", and "118,500" is 118500. Such an
-  edit keeps the history, and such an answer is marked right. Counting them would make FL-350 differ from
-  FL350. The other way, a dash between a mark and a digit is a minus sign, so "(ILS)-27" isn't "ILS-27".
-- **Has a trainee who crams shown that they can remember a card?** Rule 4 counts the time since their last
-  mistake, however often they looked in between. So right answers on 64 days running put a card off for
-  64 days, though it was never left for more than one. An early answer could restart the wait instead.
-- **May two small edits change an answer?** "a part" to "a-part" to "apart" changes only punctuation
-  each time, yet ends at another answer, so the halves of rule 1 disagree. The safer half wins, and the
-  second edit starts the card afresh. The cost is that "take off" to "take-off" to "takeoff" does too.
-- **Should undoing an edit bring a history back?** It doesn't. Changing an answer back is another
-  change, so the card starts afresh again. The old reviews are still stored.
-- **Does each half of a split phrase get the history?** Yes, for each card whose answer is unchanged.
-  From then on the two histories grow apart.
+- **Should a context be blanked more widely than a text?** It isn't, since the ticket asks for the same
+  rule. So rule 7 only covers what would be marked right as the answer. "hold" still shows in "holds",
+  and beside a symbol, as in "<hold>" or "hold=stop". The missing word "takeoff" leaves "take off" showing.
 
 ## Rules that must always hold
 1. My history stays with a card whose answer is unchanged, apart from case and punctuation, from each
@@ -26,7 +12,8 @@
 3. I have one schedule for a card, however many decks include it, and it's always what the spacing
    rule makes of that card's history, even if I answer while an instructor is editing.
 4. Neither cramming nor a merge of duplicates puts a card off for longer than I've shown that I can
-   remember it.
+   remember it. The time that I've shown is counted from my last mistake, or from my first review if I've
+   made none, however often I answered in between.
 5. As an instructor, I'm told of each lesson that now has a card which the class wasn't taught in it,
    and of no other lesson.
 6. Only instructors change what's taught, and no other trainee sees or adds to my reviews.
@@ -37,6 +24,8 @@
 **Answers**
 - One mark between two digits counts, unless it's a comma before three digits, and so does a leading
   minus sign or decimal point. So do accents, symbols, and % & # @.
+- Other marks are punctuation, even if they carry meaning. A dash between a mark and a digit is a minus
+  sign, so "(ILS)-27" isn't "ILS-27".
 - Where they count, all dashes are the same as a minus sign, and curled quotes and primes as straight ones.
 - Invisible characters, such as soft hyphens, are ignored. An expected answer needs more than those.
 - Punctuation can stand for a space or for nothing, so "take-off" is both "take off" and "takeoff".
@@ -53,6 +42,11 @@
   Like a prompt, a context with a blank is shown with single spaces and no invisible characters. One with
   no use of the word is shown exactly as it's written, as it is on other cards and to instructors.
 - A history only passes between cards of the same kind. Changing just a prompt keeps it.
+- Two small edits may not change an answer. From "a part" to "a-part" to "apart", the second edit starts
+  the card afresh, and so it does from "take off" to "take-off" to "takeoff".
+- A fix that changes an answer back brings no history back, though the old reviews are still stored.
+- Each part of a split gets the history of each card whose answer is unchanged. From then on, the parts'
+  histories grow apart.
 - An earlier release may have carried a history to what now counts as another answer, as from "2--3" to
   "23". If the card remembers that, it starts afresh at its phrase's next edit, whatever that changes.
 - A fix keeps the ids of the phrase and its surviving cards. A merge or a split makes new ones, in

@@ -61,6 +61,11 @@ done once, apart from issuing a token.
 Each of the three edits replies with the resulting `phrases`, the `histories` that each card carries
 on, the `ended_card_ids` whose histories stop there, and the `lessons_to_revisit`.
 
+**Writing answers.** Instructors should know that most marks are only punctuation, even where they carry
+meaning. "-RA" is the same answer as "RA", "M.82" as "M82", and 5' as 5". A trainee who types either is
+marked right, and an edit from one to the other keeps the history. An answer that hangs on such a mark is
+best put in words, such as "light rain". A mark inside a number does count, so 118.5 isn't 1185.
+
 **Cards that look alike.** A split gets 400 with the code `parts_alike` if two parts have the same text
 and context, or if their missing-word cards would look alike, as two that ask "Turn ____" do. A context
 tells them apart, unless it too is alike once it's blanked. Only a split checks this, and only among its

@@ -2,7 +2,7 @@
 
 ## Open questions
 - **Should a context be blanked more widely than a text?** It isn't, since the ticket asks for the same
-  rule. So rule 7 only covers what would be marked right as the answer. "hold" still shows in "holds",
+  rule. So rule 7 only covers what counts as a use of the word there. "hold" still shows in "holds",
   and beside a symbol, as in "<hold>" or "hold=stop". The missing word "takeoff" leaves "take off" showing.
 
 ## Rules that must always hold

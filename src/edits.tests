@@ -227,7 +227,7 @@ test "a part's context isn't taken for the end of its text" {
   })
 }
 
-test "a split is refused just if two parts have the same text and the same context" {
+test "with no missing words, a split is refused just if two parts share their text and context" {
   texts = ["Hold", "Hold short", "Hold short here"]
   contexts: List<Text?> = [none, "short", "here", "short here"]
   cues = texts.flat_map(text => contexts.map(context => (text, context)))

@@ -1,9 +1,9 @@
 # Notes
 
 ## Open questions
-- **Should a context be blanked more widely than a text?** It isn't, since the ticket asks for the same
-  rule. So rule 7 only covers what counts as a use of the word there. "hold" still shows in "holds",
-  and beside a symbol, as in "<hold>" or "hold=stop". The missing word "takeoff" leaves "take off" showing.
+- **Should an undo forget the answer that it took away?** It doesn't, since a review may have been given
+  for that answer, or may still arrive, and rule 1 covers those. So after "take-off" is fixed to "takeoff"
+  and that's undone, a fix to "take off" starts the card afresh, though it wouldn't have before.
 
 ## Rules that must always hold
 1. My history stays with a card whose answer is unchanged, apart from case and punctuation, from each
@@ -19,6 +19,10 @@
 6. Only instructors change what's taught, and no other trainee sees or adds to my reviews.
 7. A missing-word card never shows me its answer in its context.
 8. A split that's accepted never gives me two missing-word cards that look alike.
+9. If I undo an edit with nothing done in between, every wording, deck, history and schedule is as it
+   was before, and the same lessons need a revisit. Only cards' ids may differ.
+10. An undo never loses a review that I gave to a card that comes back, or to one that carried it on, and
+    never counts one twice or toward another answer, even if I'm answering at that moment.
 
 ## Other rules
 **Answers**
@@ -41,10 +45,11 @@
 - A trainee's missing-word card has its context blanked by the same rule, whenever the phrase was stored.
   Like a prompt, a context with a blank is shown with single spaces and no invisible characters. One with
   no use of the word is shown exactly as it's written, as it is on other cards and to instructors.
+  It's blanked no more widely than a text, so rule 7 covers only what counts as a use of the word there.
 - A history only passes between cards of the same kind. Changing just a prompt keeps it.
 - Two small edits may not change an answer. From "a part" to "a-part" to "apart", the second edit starts
   the card afresh, and so it does from "take off" to "take-off" to "takeoff".
-- A fix that changes an answer back brings no history back, though the old reviews are still stored.
+- A fix that changes an answer back brings no history back. Only an undo does.
 - Each part of a split gets the history of each card whose answer is unchanged. From then on, the parts'
   histories grow apart.
 - An earlier release may have carried a history to what now counts as another answer, as from "2--3" to
@@ -57,11 +62,25 @@
   A "____" that an instructor typed counts as a blank. A dash between a blank and a digit is a minus sign.
 - All instructors share all phrases, decks and classes.
 
+**Undoing**
+- A deck that now has any phrase in the edit's `after` gets back those of `before` that it had just before
+  the edit, or all of them if it had none. Other decks get nothing.
+- A card that comes back has its own history, and every answer given since to it or to a card that
+  carried it on, even through later edits that were undone. An answer to a card that started afresh
+  counts for nothing that comes back.
+- It remembers its own answers and those that the cards which carried it on were given. It doesn't
+  remember the answers of a duplicate that it was merged with.
+- A card that survived a fix keeps its id when that's undone. Any other comes back with a new id, and its
+  `from_card_ids` are the card that it was and those that carried it on until the undo.
+- Wordings and prompts come back as they were stored, even if they'd now be refused or blanked otherwise.
+- A fix that changed nothing is still an edit, and has to be undone before an earlier one can be.
+- `?phrase_id=` never finds an edit that has no `before` or `after`.
+
 **Studying**
 - A trainee has the cards that are now in the decks of their classes' taught lessons. If a card
   leaves those, its history and schedule are kept in case it comes back.
-- An answer to a card that has since been merged or split counts for each card that carries it on.
-  If none of the trainee's does, it gets 409.
+- An answer to a card that an edit has since taken away counts for each card that carries it on, and for
+  each that it carried on and that has come back. If none of those is the trainee's, it gets 409.
 - Reviews are timed by the database's clock. Two at the same moment go in the order they were saved.
 - Each trainee's reviews have their own series of ids, so those say nothing of anyone else's.
 - A typed answer has up to 1,000 characters. A trainee may answer one card 100 times in 24 hours.
@@ -70,7 +89,10 @@
 **Revisits**
 - A taught lesson needs a revisit while its deck has a card that neither was taught in that lesson
   nor carries on one that was. Adding a phrase to the deck does that too. Taking a card away doesn't.
+- A lesson covers a card that comes back if, when last taught, it had that card, one that the card
+  carried on, or one that carried the card on.
 - A revisit names each edit since the lesson that made one of its untaught cards, or an untaught card
   that those replaced. That includes an edit from before the phrase was added or merged into the deck.
+  A card that comes back replaces both those that the undo took away and the card that it was.
 - Marking a lesson as taught covers its deck as it is at that moment, in place of what it covered before.
 - An edit's `lessons_to_revisit` are those that lack any card of its phrases, even if they already did.

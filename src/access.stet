@@ -114,10 +114,14 @@ DeckPhrases is tables.Shared { name = "deck_phrase" }
 pub type Edits {}
 Edits is tables.Shared { name = "edit" }
 
+pub type EditPhrases {}
+EditPhrases is tables.Shared { name = "edit_phrase" }
+
 pub fn phrases(_: Instructor) -> Rows<Phrases> { Phrases.rows().read_only() }
 pub fn cards(_: Instructor) -> Rows<Cards> { Cards.rows().read_only() }
 pub fn card_sources(_: Instructor) -> Rows<CardSources> { CardSources.rows().read_only() }
 pub fn edits(_: Instructor) -> Rows<Edits> { Edits.rows().read_only() }
+pub fn edit_phrases(_: Instructor) -> Rows<EditPhrases> { EditPhrases.rows().read_only() }
 pub fn decks(_: Instructor) -> Writable<Decks, Everyone> { Decks.rows() }
 pub fn deck_phrases(_: Instructor) -> Rows<DeckPhrases> { DeckPhrases.rows().read_only() }
 
@@ -240,6 +244,7 @@ pub fn Editor.cards(self) -> Writable<Cards, Everyone> { Cards.rows() }
 pub fn Editor.card_sources(self) -> Writable<CardSources, Everyone> { CardSources.rows() }
 pub fn Editor.deck_phrases(self) -> Writable<DeckPhrases, Everyone> { DeckPhrases.rows() }
 pub fn Editor.edits(self) -> Writable<Edits, Everyone> { Edits.rows() }
+pub fn Editor.edit_phrases(self) -> Writable<EditPhrases, Everyone> { EditPhrases.rows() }
 pub fn Editor.taught_cards(self) -> Writable<TaughtCards, Everyone> { TaughtCards.rows() }
 pub fn Editor.schedules(self) -> Writable<Schedules, Everyone> { Schedules.rows() }
 

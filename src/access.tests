@@ -62,7 +62,9 @@ fn set_up_trainee(name: Str) -> Customer {
   Customer {
     people: [trainee.client],
     staff: [scene.admin(), ida],
-    staff_only: ["/accounts/*", "/phrases/*", "/merges", "/decks/*", "/classes/*", "/lessons/*"],
+    staff_only: [
+      "/accounts/*", "/phrases/*", "/merges", "/edits/*", "/decks/*", "/classes/*", "/lessons/*",
+    ],
   }
 }
 

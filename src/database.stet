@@ -225,5 +225,24 @@ pub Migrations is db.Schema {
           check (id <> 1 or token_hash is null)
         """,
     ),
+    // Each phrase that an edit took, and each that it left. An older build wouldn't record them, so
+    // it mustn't start.
+    db.step(
+      "create_edit_phrase",
+      """
+        create table edit_phrase (
+          edit_id bigint not null references edit,
+          side text not null check (side in ('before', 'after')),
+          phrase_id bigint not null references phrase,
+          text text not null,
+          context text,
+          meaning text not null,
+          missing_word text,
+          reply text,
+          deck_ids bigint[] not null,
+          primary key (edit_id, side, phrase_id));
+        create index edits_by_phrase on edit_phrase (phrase_id, edit_id)
+        """,
+    ).block_rollback(),
   ]
 }

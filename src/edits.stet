@@ -11,6 +11,7 @@ import ./access { Editor, Instructor }
 import ./answers
 import ./blanks { Cue }
 import ./cards { Wording }
+import ./edit_log
 import ./phrases { InDeck, PhraseView }
 import ./progress
 import ./revisits { LessonInClass }
@@ -52,7 +53,7 @@ fn fix(editor: Editor, edit tx: Tx, id: Int, patch: http.Patch<Wording>) -> Outc
   before = old_cards(editor, edit tx, [id])
   after = phrases.cards_for(wording).map(card => (card, survival.inheritance(before, card)))
 
-  made = record(editor, edit tx, :fix)
+  made = record(editor, edit tx, :fix, [id])
   phrases.reword(editor, edit tx, id, wording)
   ended =
     before.filter(card => not after.any(((_, inherited)) => inherited.from_card_ids.has(card.id)))
@@ -74,7 +75,7 @@ fn fix(editor: Editor, edit tx: Tx, id: Int, patch: http.Patch<Wording>) -> Outc
     }
   }
 
-  outcome(editor.instructor, edit tx, made, [id], before, histories)
+  finish(editor, edit tx, made, [id], before, histories)
 }
 
 // The most phrases that one edit merges or makes.
@@ -130,7 +131,7 @@ fn replace_phrases(
   for id in old_ids { _ = phrases.find_current(editor.instructor, edit tx, id) }
   before = old_cards(editor, edit tx, old_ids)
 
-  made = record(editor, edit tx, kind)
+  made = record(editor, edit tx, kind, old_ids)
   tx.execute("update {editor.phrases()} set retired_by = {made.id} where id = any({old_ids})")
   retire(editor, edit tx, made, before)
 
@@ -152,7 +153,7 @@ fn replace_phrases(
 
   progress.drop_schedules(editor, edit tx, before.map(card => card.id))
   replace_in_decks(editor, edit tx, old_ids, new_ids)
-  outcome(editor.instructor, edit tx, made, new_ids, before, histories)
+  finish(editor, edit tx, made, new_ids, before, histories)
 }
 
 fn old_cards(editor: Editor, edit tx: Tx, phrase_ids: [Int]) -> List<OldCard> {
@@ -193,12 +194,15 @@ fn replace_in_decks(editor: Editor, edit tx: Tx, old_ids: [Int], new_ids: [Int])
   }
 }
 
-fn record(editor: Editor, edit tx: Tx, kind: EditKind) -> Edit {
-  row.required(tx.execute_one<Edit>("""
+// Begins an edit that takes these phrases, before it has changed them.
+fn record(editor: Editor, edit tx: Tx, kind: EditKind, phrase_ids: [Int]) -> Edit {
+  made = row.required(tx.execute_one<Edit>("""
     insert into {editor.edits()} (kind, instructor_id, made_at)
     values ({kind}, {access.account_id(editor.instructor.id)}, now())
     returning *
     """))
+  edit_log.take_snapshots(editor, edit tx, made, :before, phrase_ids)
+  made
 }
 
 // A retired card keeps its reviews.
@@ -207,14 +211,17 @@ fn retire(editor: Editor, edit tx: Tx, made: Edit, retired: [OldCard]) {
   tx.execute("update {editor.cards()} set retired_by = {made.id} where id = any({ids})")
 }
 
-fn outcome(
-  instructor: Instructor,
+// Ends an edit that has left these phrases.
+fn finish(
+  editor: Editor,
   edit tx: Tx,
   made: Edit,
   phrase_ids: [Int],
   before: [OldCard],
   histories: [Descent],
 ) -> Outcome {
+  edit_log.take_snapshots(editor, edit tx, made, :after, phrase_ids)
+  instructor = editor.instructor
   Outcome {
     made,
     phrases: phrase_ids.map(id => phrases.show(instructor, edit tx, id)),

@@ -13,6 +13,7 @@ import ./access { Role }
 import ./accounts
 import ./database
 import ./revisits
+import ./edit_log
 import ./edits
 import ./study
 import ./classes
@@ -26,6 +27,7 @@ fn add_routes(edit router: http.Router<Text>) {
   classes.add_routes(edit router)
   study.add_routes(edit router)
   edits.add_routes(edit router)
+  edit_log.add_routes(edit router)
   revisits.add_routes(edit router)
   router.health("/healthz", () => true)
 }

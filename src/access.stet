@@ -117,6 +117,9 @@ Edits is tables.Shared { name = "edit" }
 pub type EditPhrases {}
 EditPhrases is tables.Shared { name = "edit_phrase" }
 
+pub type EditCards {}
+EditCards is tables.Shared { name = "edit_card" }
+
 pub fn phrases(_: Instructor) -> Rows<Phrases> { Phrases.rows().read_only() }
 pub fn cards(_: Instructor) -> Rows<Cards> { Cards.rows().read_only() }
 pub fn card_sources(_: Instructor) -> Rows<CardSources> { CardSources.rows().read_only() }
@@ -245,6 +248,7 @@ pub fn Editor.card_sources(self) -> Writable<CardSources, Everyone> { CardSource
 pub fn Editor.deck_phrases(self) -> Writable<DeckPhrases, Everyone> { DeckPhrases.rows() }
 pub fn Editor.edits(self) -> Writable<Edits, Everyone> { Edits.rows() }
 pub fn Editor.edit_phrases(self) -> Writable<EditPhrases, Everyone> { EditPhrases.rows() }
+pub fn Editor.edit_cards(self) -> Writable<EditCards, Everyone> { EditCards.rows() }
 pub fn Editor.taught_cards(self) -> Writable<TaughtCards, Everyone> { TaughtCards.rows() }
 pub fn Editor.schedules(self) -> Writable<Schedules, Everyone> { Schedules.rows() }
 

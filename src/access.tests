@@ -55,7 +55,7 @@ fn set_up_trainee(name: Str) -> Customer {
 
   hold = `{"text":"Hold short","meaning":"Stop","missing_word":"short"}`
   id = ida.post("/phrases", hold).int_at("id")
-  _ = ida.patch("/phrases/{id}", hold)
+  _ = school.undo(ida.patch("/phrases/{id}", hold).int_at("edit.id"))
   parts = school.split(id, [hold, roger])
   _ = school.merge([parts.int_at("phrases.0.id"), parts.int_at("phrases.1.id")], hold)
   _ = trainee.client.get("/cards?after={trainee.client.get("/cards?limit=1").text_at("next")}")

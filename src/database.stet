@@ -244,5 +244,69 @@ pub Migrations is db.Schema {
         create index edits_by_phrase on edit_phrase (phrase_id, edit_id)
         """,
     ).block_rollback(),
+    // `edit_card` has the cards that an edit took, since it may reword one in place. A card that an
+    // undo brings back `restores` the one that it was.
+    db.step(
+      "add_undo",
+      """
+        alter table edit
+          add undoes bigint unique references edit,
+          drop constraint edit_kind_check,
+          add constraint edit_kind_check check (kind in ('fix', 'merge', 'split', 'undo')),
+          add constraint only_an_undo_undoes check ((kind = 'undo') = (undoes is not null));
+        alter table card add restores bigint references card;
+        create table edit_card (
+          edit_id bigint not null references edit,
+          card_id bigint not null references card,
+          prompt text not null,
+          answer text not null,
+          primary key (edit_id, card_id));
+        create index edits_by_card on edit_card (card_id)
+        """,
+    ).block_rollback(),
+    // The next two rules replace those on a card's sources, and say the same of any card that isn't
+    // restored. One that is has exactly its original's sources, and the cards that carried that on.
+    db_rules.on_insert(
+      "card_has_every_source_it_is_due",
+      "card",
+      """
+        not exists (
+          select 1 from (
+            select theirs.source_id as id
+            from card predecessor join card_source theirs on theirs.card_id = predecessor.id
+            where new.restores is null
+              and predecessor.retired_by = new.made_by and predecessor.kind = new.kind
+              and (new.earlier_answers || new.answer)
+                @> (predecessor.earlier_answers || predecessor.answer)
+            union all select source_id from card_source where card_id = new.restores
+            union all select card_id from card_source where source_id = new.restores
+          ) due
+          where not exists (
+            select 1 from card_source own where own.card_id = new.id and own.source_id = due.id))
+        """,
+    ),
+    db_rules.on_insert(
+      "source_is_inherited_or_restored",
+      "card_source",
+      """
+        new.source_id = new.card_id or exists (
+          select 1 from card heir
+          join card predecessor on predecessor.retired_by = heir.made_by
+          join card_source theirs on theirs.card_id = predecessor.id
+          where heir.id = new.card_id and heir.restores is null and theirs.source_id = new.source_id
+            and predecessor.kind = heir.kind
+            and (heir.earlier_answers || heir.answer)
+              @> (predecessor.earlier_answers || predecessor.answer)
+        ) or exists (
+          select 1 from card restored join card_source theirs on theirs.card_id = restored.restores
+          where restored.id = new.card_id and theirs.source_id = new.source_id
+        ) or exists (
+          select 1 from card restored join card_source link on link.source_id = restored.restores
+          where restored.id = new.card_id and link.card_id = new.source_id
+            and link.card_id < restored.id)
+        """,
+    ),
+    db_rules.drop("card_has_every_source"),
+    db_rules.drop("source_is_inherited"),
   ]
 }

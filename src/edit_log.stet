@@ -56,16 +56,23 @@ pub fn snapshots(
 
 data PhraseThen is Json { id: Int, wording: Flat<Wording> }
 
-data EditView is Json { made: Flat<Edit>, before: List<PhraseThen>?, after: List<PhraseThen>? }
+data EditView is Json {
+  made: Flat<Edit>,
+  before: List<PhraseThen>?,
+  after: List<PhraseThen>?,
+  undone_by: Int?,
+}
 
 fn views(instructor: Instructor, edit tx: Tx, found: [Edit]) -> List<EditView> {
   ids = found.map(made => made.id)
   before = snapshots(instructor, edit tx, ids, :before)
   after = snapshots(instructor, edit tx, ids, :after)
+  undos = tx.all<Edit>("select * from {access.edits(instructor)} where undoes = any({ids})")
   found.map(made => EditView {
     made: Flat(made),
     before: phrases_in(before, made),
     after: phrases_in(after, made),
+    undone_by: undos.first_where(undo => undo.undoes == some(made.id))?.id,
   })
 }
 

@@ -28,16 +28,22 @@ pub fn add_routes(edit router: http.Router<Text>) {
   )
 }
 
-pub type EditKind = fix | merge | split
+pub type EditKind = fix | merge | split | undo
 pub EditKind is Json
 pub EditKind is Row
 
-pub data Edit is Json, Row { id: Int, kind: EditKind, instructor_id: Int, made_at: Moment }
+pub data Edit is Json, Row {
+  id: Int,
+  kind: EditKind,
+  instructor_id: Int,
+  made_at: Moment,
+  undoes: Int?,
+}
 
 // A card as it is after an edit, and the cards whose histories it has. With none, it starts afresh.
-data Descent is Json { card_id: Int, from_card_ids: List<Int> }
+pub data Descent is Json { card_id: Int, from_card_ids: List<Int> }
 
-data Outcome {
+pub data Outcome {
   made: Edit,
   phrases: List<PhraseView>,
   histories: List<Descent>,
@@ -45,7 +51,7 @@ data Outcome {
   lessons_to_revisit: List<LessonInClass>,
 }
 
-Outcome is Json { made as "edit" }
+pub Outcome is Json { made as "edit" }
 
 // The phrase keeps its id, and so does each card that survives.
 fn fix(editor: Editor, edit tx: Tx, id: Int, patch: http.Patch<Wording>) -> Outcome {
@@ -63,11 +69,7 @@ fn fix(editor: Editor, edit tx: Tx, id: Int, patch: http.Patch<Wording>) -> Outc
   var histories = List<Descent>()
   for (card, inherited) in after {
     if inherited.from_card_ids.first() is some(card_id) {
-      tx.must_change("""
-        update {editor.cards()} set prompt = {card.prompt}, answer = {card.answer},
-          earlier_answers = {inherited.earlier_answers}::text[]
-        where id = {card_id}
-        """)
+      phrases.reword_card(editor, edit tx, card_id, card, inherited.earlier_answers)
       histories.push(Descent { card_id, from_card_ids: [card_id] })
     } else {
       card_id = phrases.insert_card(editor, edit tx, id, card, made_by: made.id)
@@ -156,7 +158,7 @@ fn replace_phrases(
   finish(editor, edit tx, made, new_ids, before, histories)
 }
 
-fn old_cards(editor: Editor, edit tx: Tx, phrase_ids: [Int]) -> List<OldCard> {
+pub fn old_cards(editor: Editor, edit tx: Tx, phrase_ids: [Int]) -> List<OldCard> {
   tx.all<OldCard>("""
     select * from {editor.cards()} where phrase_id = any({phrase_ids}) and retired_by is null
     order by phrase_id, kind
@@ -165,16 +167,20 @@ fn old_cards(editor: Editor, edit tx: Tx, phrase_ids: [Int]) -> List<OldCard> {
 
 data CardSource is Row { card_id: Int, source_id: Int }
 
+pub fn add_sources(editor: Editor, edit tx: Tx, card_id: Int, source_ids: [Int]) {
+  _ = tx.insert_all(
+    editor.card_sources(),
+    source_ids.map(source_id => CardSource { card_id, source_id }),
+  )
+}
+
 // Cards that came from one split share a source, which a merge of them has to take only once.
 fn inherit(editor: Editor, edit tx: Tx, descent: Descent) {
   sources = editor.card_sources()
   source_ids = tx.all<Int>(
     "select distinct source_id from {sources} where card_id = any({descent.from_card_ids})"
   )
-  _ = tx.insert_all(sources, source_ids.map(source_id => CardSource {
-    card_id: descent.card_id,
-    source_id,
-  }))
+  add_sources(editor, edit tx, descent.card_id, source_ids)
 
   // With one predecessor the histories are the same, and so are the schedules. Copying them keeps a
   // large split from holding up every trainee for seconds.
@@ -195,24 +201,35 @@ fn replace_in_decks(editor: Editor, edit tx: Tx, old_ids: [Int], new_ids: [Int])
 }
 
 // Begins an edit that takes these phrases, before it has changed them.
-fn record(editor: Editor, edit tx: Tx, kind: EditKind, phrase_ids: [Int]) -> Edit {
+pub fn record(
+  editor: Editor,
+  edit tx: Tx,
+  kind: EditKind,
+  phrase_ids: [Int],
+  undoes: Int? = none,
+) -> Edit {
   made = row.required(tx.execute_one<Edit>("""
-    insert into {editor.edits()} (kind, instructor_id, made_at)
-    values ({kind}, {access.account_id(editor.instructor.id)}, now())
+    insert into {editor.edits()} (kind, instructor_id, made_at, undoes)
+    values ({kind}, {access.account_id(editor.instructor.id)}, now(), {undoes})
     returning *
     """))
   edit_log.take_snapshots(editor, edit tx, made, :before, phrase_ids)
+  tx.execute("""
+    insert into {editor.edit_cards()} (edit_id, card_id, prompt, answer)
+    select {made.id}, id, prompt, answer from {editor.cards()}
+    where phrase_id = any({phrase_ids}) and retired_by is null
+    """)
   made
 }
 
 // A retired card keeps its reviews.
-fn retire(editor: Editor, edit tx: Tx, made: Edit, retired: [OldCard]) {
+pub fn retire(editor: Editor, edit tx: Tx, made: Edit, retired: [OldCard]) {
   ids = retired.map(card => card.id)
   tx.execute("update {editor.cards()} set retired_by = {made.id} where id = any({ids})")
 }
 
 // Ends an edit that has left these phrases.
-fn finish(
+pub fn finish(
   editor: Editor,
   edit tx: Tx,
   made: Edit,

@@ -350,8 +350,10 @@ fn meaning_of(meaning: Str) -> Text {
   json.object().put("text", "Piece").put("meaning", meaning).finish()
 }
 
+type Rewording = fix | merge | split
+
 // Gives a phrase this meaning by an edit of this kind.
-fn reword_by(school: scene.School, kind: EditKind, id: Int, meaning: Str) -> scenarios.Reply {
+fn reword_by(school: scene.School, kind: Rewording, id: Int, meaning: Str) -> scenarios.Reply {
   wording = meaning_of(meaning)
   match kind {
     :fix => school.ida.patch("/phrases/{id}", wording)
@@ -361,14 +363,14 @@ fn reword_by(school: scene.School, kind: EditKind, id: Int, meaning: Str) -> sce
 }
 
 test "small edits don't carry a history to another answer" {
-  (second, last) = (each(EditKind.all), each(EditKind.all))
+  (second, last) = (each(Rewording.all), each(Rewording.all))
   with_server(() => {
     school = new_school()
     for (meaning, is_kept) in [("apart", false), ("A part!", true)] {
       (ann, taught) = (school.ann.client, school.teach(meaning_of("a part")))
       _ = answer(ann, taught.card("meaning"), "a part")
       var id = taught.id
-      for (kind, between) in [(second, "a-part"), (EditKind.fix, "A-part")] {
+      for (kind, between) in [(second, "a-part"), (Rewording.fix, "A-part")] {
         edited = reword_by(school, kind, id, between)
         expect marks(ann, edited.int_at("phrases.0.cards.0.id")) == [true]
         id = edited.int_at("phrases.0.id")

@@ -15,6 +15,7 @@ import ./database
 import ./revisits
 import ./edit_log
 import ./edits
+import ./undo
 import ./study
 import ./classes
 import ./decks
@@ -28,6 +29,7 @@ fn add_routes(edit router: http.Router<Text>) {
   study.add_routes(edit router)
   edits.add_routes(edit router)
   edit_log.add_routes(edit router)
+  undo.add_routes(edit router)
   revisits.add_routes(edit router)
   router.health("/healthz", () => true)
 }

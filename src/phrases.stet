@@ -84,15 +84,25 @@ pub fn insert_card(
   card: Card,
   made_by: Int? = none,
   earlier_answers: [Text] = [],
+  restores: Int? = none,
 ) -> Int {
   id = row.required(tx.execute_one<Int>("""
-    insert into {editor.cards()} (phrase_id, kind, prompt, answer, made_by, earlier_answers)
+    insert into {editor.cards()}
+      (phrase_id, kind, prompt, answer, made_by, earlier_answers, restores)
     values ({phrase_id}, {card.kind}, {card.prompt}, {card.answer}, {made_by},
-      {earlier_answers}::text[])
+      {earlier_answers}::text[], {restores})
     returning id
     """))
   tx.execute("insert into {editor.card_sources()} (card_id, source_id) values ({id}, {id})")
   id
+}
+
+pub fn reword_card(editor: Editor, edit tx: Tx, id: Int, card: Card, earlier_answers: [Text]) {
+  tx.must_change("""
+    update {editor.cards()} set prompt = {card.prompt}, answer = {card.answer},
+      earlier_answers = {earlier_answers}::text[]
+    where id = {id}
+    """)
 }
 
 fn current_cards(instructor: Instructor, edit tx: Tx, phrase_ids: [Int]) -> List<StoredCard> {

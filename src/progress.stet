@@ -5,7 +5,7 @@ import ./access { Editor, Histories, Schedules }
 import ./history { History, Review }
 import ./spacing { Schedule }
 
-fn sources_of(edit tx: Tx, histories: Histories, card_id: Int) -> List<Int> {
+pub fn sources_of(edit tx: Tx, histories: Histories, card_id: Int) -> List<Int> {
   tx.all<Int>("select source_id from {histories.sources} where card_id = {card_id}")
 }
 

@@ -101,6 +101,8 @@ pub fn School.split(self, id: Int, into: [Str]) -> Reply {
   @ida.post("/phrases/{id}/split", "\{\"into\":[{into.join(",")}]}")
 }
 
+pub fn School.undo(self, edit_id: Int) -> Reply { @ida.post("/edits/{edit_id}/undo", "") }
+
 // Returns one card as `GET /cards` shows it to the trainee.
 pub fn listed_card(trainee: TestClient, card_id: Int) -> json.Doc {
   listed = json.parse(trainee.get("/cards").body)

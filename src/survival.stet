@@ -59,7 +59,9 @@ fn carries_on(new: Card, card: OldCard) -> Bool {
     and card.earlier_answers.all(answer => are_same(answer, new.answer))
 }
 
-fn answers_besides(carried: [OldCard], current: Str) -> List<Text> {
+// Returns the answers that a card has to remember, if it expects `current` and has these cards'
+// reviews.
+pub fn answers_besides(carried: [OldCard], current: Str) -> List<Text> {
   claim every card in carried {
     every answer in all_answers(card) { answer == current or result.has(answer) }
   }

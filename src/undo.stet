@@ -1,0 +1,150 @@
+// Takes an edit back. A retired card never changes, so one that the edit retired comes back as a
+// new card. Its sources are those that it had, and each card that has carried it on since.
+import error
+import sql { Row }
+import server/db { Tx }
+import server/http
+import server/verbs { Verbs }
+import ./access { Editor }
+import ./cards { Card }
+import ./edit_log
+import ./edits { Descent, Edit, Outcome }
+import ./phrases
+import ./progress
+import ./survival { OldCard }
+
+pub fn add_routes(edit router: http.Router<Text>) { router.change("POST /edits/:id/undo", undo) }
+
+fn undo(editor: Editor, edit tx: Tx, id: Int) -> Outcome {
+  undone = edit_log.find(editor.instructor, edit tx, id)
+  before = edit_log.snapshots(editor.instructor, edit tx, [id], :before)
+  if undone.kind != :fix or before.is_empty() or is_undone(editor, edit tx, id) {
+    fail error.conflict(
+      "edit {id} is already undone, is an undo, or is from before edits could be undone",
+      code: "not_undoable",
+    )
+  }
+
+  after_ids =
+    edit_log.snapshots(editor.instructor, edit tx, [id], :after).map(each => each.phrase_id)
+  if last_edit_of(editor, edit tx, after_ids) is some(last) and last > id {
+    fail error.conflict("edit {last} has to be undone first", code: "edited_since")
+  }
+
+  taken = edits.old_cards(editor, edit tx, after_ids)
+  made = edits.record(editor, edit tx, :undo, after_ids, undoes: id)
+  for phrase in before {
+    phrases.reword(editor, edit tx, phrase.phrase_id, phrase.wording)
+  }
+
+  histories = restore_cards(editor, edit tx, made, id, taken)
+  edits.finish(editor, edit tx, made, before.map(each => each.phrase_id), taken, histories)
+}
+
+fn is_undone(editor: Editor, edit tx: Tx, id: Int) -> Bool {
+  tx.one<Int>("select id from {editor.edits()} where undoes = {id}") is not none
+}
+
+// The latest fix, merge or split that took any of these phrases, and isn't undone.
+fn last_edit_of(editor: Editor, edit tx: Tx, phrase_ids: [Int]) -> Int? {
+  tx.one<Int>("""
+    select edit.id from {editor.edits()}
+    join {editor.edit_phrases()} on edit_phrase.edit_id = edit.id
+    where edit_phrase.side = 'before' and edit_phrase.phrase_id = any({phrase_ids})
+      and edit.undoes is null and not exists (
+        select 1 from {editor.edits().read_only()} undo where undo.undoes = edit.id)
+    order by edit.id desc limit 1
+    """)
+}
+
+// ## Cards
+
+// A card as it was just before the edit. It isn't produced from the wording again, since today's
+// rules might refuse one that an earlier release stored.
+data Original is Row {
+  id: Int,
+  phrase_id: Int,
+  card: Card,
+  earlier_answers: List<Text>,
+  has_survived: Bool,  // The edit was a fix that kept it.
+}
+
+fn restore_cards(
+  editor: Editor,
+  edit tx: Tx,
+  made: Edit,
+  undone_id: Int,
+  taken: [OldCard],
+) -> List<Descent> {
+  originals = tx.all<Original>("""
+    select card.id, card.phrase_id, card.kind, edit_card.prompt, edit_card.answer,
+      card.earlier_answers, card.retired_by is distinct from {undone_id} as has_survived
+    from {editor.edit_cards()} join {editor.cards()} on card.id = edit_card.card_id
+    where edit_card.edit_id = {undone_id}
+    order by card.phrase_id, card.kind
+    """)
+  retired = taken.filter(
+    card => not originals.any(original => original.has_survived and original.card.kind == card.kind)
+  )
+  edits.retire(editor, edit tx, made, retired)
+  progress.drop_schedules(editor, edit tx, retired.map(card => card.id))
+
+  originals.map(original => if original.has_survived {
+    reword_back(editor, edit tx, original, taken)
+  } else {
+    bring_back(editor, edit tx, made, original, taken)
+  })
+}
+
+// The card has another id by now if a later edit retired it, and was undone.
+fn reword_back(editor: Editor, edit tx: Tx, original: Original, taken: [OldCard]) -> Descent {
+  current = taken.first_where(card => card.kind == original.card.kind)
+    else panic("every later edit is undone, so the phrase has the cards that the fix left")
+  earlier_answers = survival.answers_besides([current], original.card.answer)
+  phrases.reword_card(editor, edit tx, current.id, original.card, earlier_answers)
+  Descent { card_id: current.id, from_card_ids: [current.id] }
+}
+
+fn bring_back(
+  editor: Editor,
+  edit tx: Tx,
+  made: Edit,
+  original: Original,
+  taken: [OldCard],
+) -> Descent {
+  // These have only the answers that they were given themselves. A merged card also remembers those
+  // of the other duplicates, whose reviews don't come back with this one.
+  carriers = tx.all<OldCard>("""
+    select card.id, card.kind, card.answer,
+      array(select edit_card.answer from {editor.edit_cards()} where edit_card.card_id = card.id)
+        as earlier_answers
+    from {editor.card_sources()} join {editor.cards()} on card.id = card_source.card_id
+    where card_source.source_id = {original.id} and card.id <> {original.id}
+    order by card.id
+    """)
+  as_it_was = OldCard {
+    id: original.id,
+    kind: original.card.kind,
+    answer: original.card.answer,
+    earlier_answers: original.earlier_answers,
+  }
+
+  card_id = phrases.insert_card(
+    editor,
+    edit tx,
+    original.phrase_id,
+    original.card,
+    made.id,
+    survival.answers_besides([as_it_was] + carriers, original.card.answer),
+    restores: original.id,
+  )
+
+  carrier_ids = carriers.map(card => card.id)
+  source_ids = progress.sources_of(edit tx, editor.histories(), original.id) + carrier_ids
+  edits.add_sources(editor, edit tx, card_id, source_ids)
+  progress.recalculate_for_everyone(editor, edit tx, card_id)
+  Descent {
+    card_id,
+    from_card_ids: [original.id] + carrier_ids.filter(id => taken.any(card => card.id == id)),
+  }
+}

@@ -1,0 +1,139 @@
+import keys
+import server/scenarios { Reply, TestClient }
+import ./scene { School, answer, card_in, listed_card, marks, new_school, with_server }
+
+with scenarios
+with Keys, KeyChecks = scene.server_keys()
+
+fn School.undo_of(self, edited: Reply) -> Reply { @undo(edited.int_at("edit.id")) }
+
+fn School.revisits(self) -> Reply { @ida.get("/classes/{@class}/revisits") }
+
+fn is_refused(reply: Reply, code: Str) -> Bool {
+  reply.status() == 409 and reply.text_at("code") == code
+}
+
+fn meaning_card(edited: Reply, phrase: Int = 0) -> Int {
+  card_in(edited.json_at("phrases.{phrase}"), "meaning")
+}
+
+fn level(trainee: TestClient, card_id: Int) -> Int {
+  listed_card(trainee, card_id).at("level").int()
+}
+
+const hold_short: Str = `{"text":"Hold short","meaning":"Stop before the runway"}`
+const typo: Str = `{"meaning":"Stop before the runwy"}`
+
+test "undoing a typo brings back the wording, the history and the schedule" {
+  with_server(() => {
+    school = new_school()
+    (ann, taught) = (school.ann.client, school.teach(hold_short))
+    first = answer(ann, taught.card("meaning"), "Stop before the runway")
+    fixed = school.ida.patch("/phrases/{taught.id}", typo)
+    _ = answer(ann, meaning_card(fixed), "No idea")
+
+    undone = school.undo_of(fixed)
+    expect undone.status() == 200 and undone.text_at("edit.kind") == "undo"
+    expect undone.json_at("lessons_to_revisit") == "[]"
+      and school.revisits().json_at("items") == "[]"
+    expect undone.json_at("phrases") == "[{school.ida.get("/phrases/{taught.id}").body}]"
+    expect undone.text_at("phrases.0.meaning") == "Stop before the runway"
+    expect undone.json_at("histories.0.from_card_ids") == "[{taught.card("meaning")}]"
+    expect undone.json_at("ended_card_ids") == "[{meaning_card(fixed)}]"
+
+    card = meaning_card(undone)
+    expect ann.get("/cards/{card}/reviews").json_at("reviews") == "[{first.json_at("review")}]"
+    expect level(ann, card) == 1
+    expect listed_card(ann, card).at("due_at").text() == first.text_at("schedules.0.due_at")
+    expect is_refused(answer(ann, meaning_card(fixed), "Stop before the runwy"), "card_retired")
+    expect answer(ann, taught.card("meaning"), "No idea").int_at("schedules.0.card_id") == card
+  })
+}
+
+test "an undo is listed with the edit that it undid, and neither can be undone" {
+  with_server(() => {
+    school = new_school()
+    (ida, ann, taught) = (school.ida, school.ann.client, school.teach(hold_short))
+    _ = school.undo_of(ida.patch("/phrases/{taught.id}", typo))
+
+    listed = ida.get("/edits?phrase_id={taught.id}")
+    expect listed.int_at("items.size") == 2
+    (undo, fix) = (ida.get("/edits/2"), ida.get("/edits/1"))
+    expect listed.json_at("items") == "[{undo.body},{fix.body}]"
+    expect fix.text_at("before.0.meaning") == "Stop before the runway"
+    expect fix.text_at("after.0.meaning") == "Stop before the runwy"
+    expect fix.int_at("undone_by") == 2 and not fix.contains("undoes")
+    expect undo.int_at("undoes") == 1 and not undo.contains("undone_by")
+    expect undo.json_at("before") == fix.json_at("after")
+    expect undo.json_at("after") == fix.json_at("before")
+
+    for id in [1, 2] { expect is_refused(school.undo(id), "not_undoable") }
+    expect school.undo(3).status() == 404
+    for reply in [ann.get("/edits"), ann.get("/edits/1"), ann.post("/edits/1/undo", "")] {
+      expect reply.status() == 403
+    }
+
+    expect ida.get("/edits?phrase_id={taught.id}").body == listed.body
+  })
+}
+
+test "a lesson that was taught with the typo needs a revisit once that's undone" {
+  with_server(() => {
+    school = new_school()
+    (ann, taught) = (school.ann.client, school.teach(hold_short))
+    _ = answer(ann, taught.card("meaning"), "Stop before the runway")
+    fixed = school.ida.patch("/phrases/{taught.id}", typo)
+    _ = answer(ann, meaning_card(fixed), "No idea")
+    _ = school.ida.post("/lessons/{taught.lesson}/taught", "")
+
+    undone = school.undo_of(fixed)
+    expect marks(ann, meaning_card(undone)) == [true] and level(ann, meaning_card(undone)) == 1
+    expect undone.int_at("lessons_to_revisit.0.lesson_id") == taught.lesson
+    expect school.revisits().int_at("items.0.untaught_cards") == 1
+    expect school.revisits().json_at("items.0.edits") == "[{undone.json_at("edit")}]"
+  })
+}
+
+test "a card that survived a fix keeps its id and the answers since, and gets its wording back" {
+  with_server(() => {
+    school = new_school()
+    (ida, ann, taught) = (school.ida, school.ann.client, school.teach(hold_short))
+    (path, card) = ("/phrases/{taught.id}", taught.card("meaning"))
+    shown = ida.get(path).body
+    _ = answer(ann, card, "Stop before the runway")
+    fixed = ida.patch(path, `{"text":"Hold","meaning":"STOP before the runway!","reply":"Holding"}`)
+    _ = answer(ann, card, "No idea")
+
+    undone = school.undo_of(fixed)
+    expect ida.get(path).body == shown and marks(ann, card) == [true, false]
+    expect undone.json_at("histories") == `[{"card_id":1,"from_card_ids":[1]}]`
+    expect undone.json_at("ended_card_ids") == "[2]"
+  })
+}
+
+test "several fixes are undone last first, and a card that one changed back counts for nothing" {
+  with_server(() => {
+    school = new_school()
+    (ida, ann, taught) = (school.ida, school.ann.client, school.teach(hold_short))
+    _ = answer(ann, taught.card("meaning"), "Stop before the runway")
+    for change in [`{"text":"Hold"}`, typo, hold_short] {
+      fixed = ida.patch("/phrases/{taught.id}", change)
+      _ = answer(ann, meaning_card(fixed), "No idea")
+    }
+
+    for last in reverse 1..4 {
+      (edits, cards) = (ida.get("/edits").body, ann.get("/cards").body)
+      for id in 1..last { expect is_refused(school.undo(id), "edited_since") }
+      expect ida.get("/edits").body == edits and ann.get("/cards").body == cards
+      expect school.undo(last).status() == 200
+    }
+
+    listed = ann.get("/cards")
+    expect listed.text_at("items.0.prompt") == "Hold short"
+    expect marks(ann, listed.int_at("items.0.id")) == [true, false]
+
+    // That an edit is undone comes before any later edit.
+    _ = ida.patch("/phrases/{taught.id}", "\{}")
+    for id in 1..=6 { expect is_refused(school.undo(id), "not_undoable") }
+  })
+}

@@ -53,7 +53,8 @@ fn set_up_trainee(name: Str) -> Customer {
     _ = answer(trainee.client, taught.shown.int_at("cards.0.id"), "No idea")
   }
 
-  hold = `{"text":"Hold short","meaning":"Stop","missing_word":"short"}`
+  hold =
+    `{"text":"Hold short","context":"Taxi","meaning":"Stop","missing_word":"short","reply":"Wilco"}`
   id = ida.post("/phrases", hold).int_at("id")
   _ = school.undo(ida.patch("/phrases/{id}", hold).int_at("edit.id"))
   parts = school.split(id, [hold, roger])

@@ -25,7 +25,7 @@ pub data Snapshot is Row {
   side: Side,
   phrase_id: Int,
   wording: Wording,
-  deck_ids: List<Int>,
+  deck_ids: Set<Int>,
 }
 
 // Records these phrases as they are now.

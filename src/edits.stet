@@ -192,12 +192,18 @@ fn inherit(editor: Editor, edit tx: Tx, descent: Descent) {
 }
 
 fn replace_in_decks(editor: Editor, edit tx: Tx, old_ids: [Int], new_ids: [Int]) {
-  places = editor.deck_phrases()
-  deck_ids = tx.all<Int>("select distinct deck_id from {places} where phrase_id = any({old_ids})")
-  tx.execute("delete from {places} where phrase_id = any({old_ids})")
+  deck_ids = take_out_of_decks(editor, edit tx, old_ids)
   for phrase_id in new_ids {
-    _ = tx.insert_all(places, deck_ids.map(deck_id => InDeck { deck_id, phrase_id }))
+    _ = tx.insert_all(editor.deck_phrases(), deck_ids.map(deck_id => InDeck { deck_id, phrase_id }))
   }
+}
+
+// Returns the decks that had any of these phrases.
+pub fn take_out_of_decks(editor: Editor, edit tx: Tx, ids: [Int]) -> List<Int> {
+  places = editor.deck_phrases()
+  deck_ids = tx.all<Int>("select distinct deck_id from {places} where phrase_id = any({ids})")
+  tx.execute("delete from {places} where phrase_id = any({ids})")
+  deck_ids
 }
 
 // Begins an edit that takes these phrases, before it has changed them.

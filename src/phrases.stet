@@ -34,7 +34,7 @@ pub data PhraseView is Json {
   wording: Flat<Wording>,
   deck_ids: List<Int>,
   cards: List<StoredCard>,
-  replaced_by: List<Int>?,  // The phrases that a merge or a split put in its place.
+  replaced_by: List<Int>?,  // The phrases that a merge, a split or an undo put in its place.
 }
 
 pub fn cards_for(wording: Wording) -> List<Card> {
@@ -128,12 +128,19 @@ fn views(instructor: Instructor, edit tx: Tx, found: [Phrase]) -> List<PhraseVie
       .filter(place => place.phrase_id == phrase.id.value)
       .map(place => place.deck_id),
     cards: all_cards.filter(card => card.phrase_id == phrase.id.value),
-    replaced_by: phrase.retired_by.map(
-      edit_id => tx.all<Int>(
-        "select id from {access.phrases(instructor)} where made_by = {edit_id} order by id"
-      )
-    ),
+    replaced_by: phrase.retired_by.map(edit_id => left_by(instructor, edit tx, edit_id)),
   })
+}
+
+// An undo leaves phrases that it didn't make, and an earlier release only recorded those that it
+// made.
+fn left_by(instructor: Instructor, edit tx: Tx, edit_id: Int) -> List<Int> {
+  tx.all<Int>("""
+    select id from {access.phrases(instructor)} where made_by = {edit_id}
+    union select phrase_id from {access.edit_phrases(instructor)}
+      where edit_id = {edit_id} and side = 'after'
+    order by 1
+    """)
 }
 
 pub fn show(instructor: Instructor, edit tx: Tx, id: Int) -> PhraseView {

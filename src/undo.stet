@@ -7,9 +7,9 @@ import server/http
 import server/verbs { Verbs }
 import ./access { Editor }
 import ./cards { Card }
-import ./edit_log
+import ./edit_log { Snapshot }
 import ./edits { Descent, Edit, Outcome }
-import ./phrases
+import ./phrases { InDeck }
 import ./progress
 import ./survival { OldCard }
 
@@ -18,7 +18,7 @@ pub fn add_routes(edit router: http.Router<Text>) { router.change("POST /edits/:
 fn undo(editor: Editor, edit tx: Tx, id: Int) -> Outcome {
   undone = edit_log.find(editor.instructor, edit tx, id)
   before = edit_log.snapshots(editor.instructor, edit tx, [id], :before)
-  if undone.kind != :fix or before.is_empty() or is_undone(editor, edit tx, id) {
+  if undone.kind == :undo or before.is_empty() or is_undone(editor, edit tx, id) {
     fail error.conflict(
       "edit {id} is already undone, is an undo, or is from before edits could be undone",
       code: "not_undoable",
@@ -33,8 +33,10 @@ fn undo(editor: Editor, edit tx: Tx, id: Int) -> Outcome {
 
   taken = edits.old_cards(editor, edit tx, after_ids)
   made = edits.record(editor, edit tx, :undo, after_ids, undoes: id)
-  for phrase in before {
-    phrases.reword(editor, edit tx, phrase.phrase_id, phrase.wording)
+  if undone.kind == :fix {
+    phrases.reword(editor, edit tx, before[0].phrase_id, before[0].wording)
+  } else {
+    restore_phrases(editor, edit tx, made, before, after_ids)
   }
 
   histories = restore_cards(editor, edit tx, made, id, taken)
@@ -55,6 +57,43 @@ fn last_edit_of(editor: Editor, edit tx: Tx, phrase_ids: [Int]) -> Int? {
         select 1 from {editor.edits().read_only()} undo where undo.undoes = edit.id)
     order by edit.id desc limit 1
     """)
+}
+
+// ## Phrases
+
+// A retired phrase can't be edited, so those that come back still have their wordings.
+fn restore_phrases(editor: Editor, edit tx: Tx, made: Edit, before: [Snapshot], after_ids: [Int]) {
+  before_ids = before.map(phrase => phrase.phrase_id)
+  tx.execute("update {editor.phrases()} set retired_by = null where id = any({before_ids})")
+  tx.execute("update {editor.phrases()} set retired_by = {made.id} where id = any({after_ids})")
+
+  places = edits.take_out_of_decks(editor, edit tx, after_ids).flat_map(deck_id => {
+    returning_to(deck_id, before).map(phrase_id => InDeck { deck_id, phrase_id })
+  })
+
+  _ = tx.insert_all(editor.deck_phrases(), places)
+}
+
+// Returns the phrases that come back to a deck which has lost one to the undo.
+fn returning_to(deck_id: Int, before: [Snapshot]) -> List<Int> {
+  // The deck gets back each phrase that it had, or all of them if it had none.
+  claim every phrase in before {
+    if phrase.deck_ids.has(deck_id) or not any other in before { other.deck_ids.has(deck_id) } {
+      result.has(phrase.phrase_id)
+    }
+  }
+
+  // If it had any, it gains none that only other decks had.
+  claim every id in result {
+    any phrase in before {
+      phrase.phrase_id == id
+        and (phrase.deck_ids.has(deck_id)
+          or not any other in before { other.deck_ids.has(deck_id) })
+    }
+  }
+
+  had = before.filter(phrase => phrase.deck_ids.has(deck_id)).map(phrase => phrase.phrase_id)
+  if had.is_empty() { before.map(phrase => phrase.phrase_id) } else { had }
 }
 
 // ## Cards

@@ -1,3 +1,4 @@
+import json
 import keys
 import server/scenarios { Reply, TestClient }
 import ./scene { School, answer, card_in, listed_card, marks, new_school, with_server }
@@ -19,6 +20,11 @@ fn meaning_card(edited: Reply, phrase: Int = 0) -> Int {
 
 fn level(trainee: TestClient, card_id: Int) -> Int {
   listed_card(trainee, card_id).at("level").int()
+}
+
+fn review_ids(trainee: TestClient, card_id: Int) -> List<Int> {
+  shown = json.parse(trainee.get("/cards/{card_id}/reviews").body)
+  shown.at("reviews").items().map(review => review.at("id").int())
 }
 
 const hold_short: Str = `{"text":"Hold short","meaning":"Stop before the runway"}`
@@ -135,5 +141,132 @@ test "several fixes are undone last first, and a card that one changed back coun
     // That an edit is undone comes before any later edit.
     _ = ida.patch("/phrases/{taught.id}", "\{}")
     for id in 1..=6 { expect is_refused(school.undo(id), "not_undoable") }
+  })
+}
+
+const wilco: Str = `{"text":"Wilco","meaning":"Will comply"}`
+
+test "undoing a merge parts the duplicates' reviews, and gives each those of the merged card" {
+  with_server(() => {
+    school = new_school()
+    ann = school.ann.client
+    (a, b) = (school.teach(wilco), school.teach(wilco.replace("Wilco", "WILCO")))
+    _ = answer(ann, a.card("meaning"), "Will comply")
+    _ = answer(ann, b.card("meaning"), "No idea")
+    merged = school.merge([a.id, b.id], wilco)
+    _ = answer(ann, meaning_card(merged), "Will comply")
+
+    undone = school.undo_of(merged)
+    expect undone.json_at("phrases.0.deck_ids") == "[{a.deck}]"
+    expect undone.json_at("phrases.1.deck_ids") == "[{b.deck}]"
+    expect undone.json_at("histories.1.from_card_ids")
+      == "[{b.card("meaning")},{meaning_card(merged)}]"
+    expect undone.json_at("ended_card_ids") == "[]" and school.revisits().json_at("items") == "[]"
+    (first, second) = (meaning_card(undone, 0), meaning_card(undone, 1))
+    expect review_ids(ann, first) == [1, 3] and level(ann, first) == 1
+    expect review_ids(ann, second) == [2, 3] and level(ann, second) == 0
+
+    late = answer(ann, meaning_card(merged), "Will comply")
+    expect late.status() == 201 and late.int_at("schedules.size") == 2
+    expect review_ids(ann, meaning_card(school.merge([a.id, b.id], wilco))) == [1, 2, 3, 4]
+  })
+}
+
+test "a late answer to one duplicate comes back with that one alone" {
+  with_server(() => {
+    school = new_school()
+    (ann, a, b) = (school.ann.client, school.teach(wilco), school.teach(wilco))
+    merged = school.merge([a.id, b.id], wilco)
+    _ = answer(ann, b.card("meaning"), "Will comply")
+    undone = school.undo_of(merged)
+    expect answer(ann, b.card("meaning"), "No idea").int_at("schedules.size") == 1
+    expect marks(ann, meaning_card(undone, 0)).is_empty()
+    expect marks(ann, meaning_card(undone, 1)) == [true, false]
+  })
+}
+
+const hold: Str = `{"text":"Hold","meaning":"Stop","reply":"Holding"}`
+const taxiing: Str = `{"text":"Hold","context":"Taxiing","meaning":"Stop","reply":"Holding"}`
+const flying: Str = `{"text":"Hold","context":"Flying","meaning":"Circle","reply":"Holding"}`
+
+test "undoing a split brings together the answers to the parts that carried a card on" {
+  with_server(() => {
+    school = new_school()
+    (ida, ann, whole) = (school.ida, school.ann.client, school.teach(hold))
+    _ = answer(ann, whole.card("meaning"), "Stop")
+    _ = answer(ann, whole.card("reply"), "Holding")
+    parts = school.split(whole.id, [taxiing, flying])
+    _ = answer(ann, meaning_card(parts, 1), "Circle")
+    _ = answer(ann, card_in(parts.json_at("phrases.1"), "reply"), "No idea")
+    _ = answer(ann, card_in(parts.json_at("phrases.0"), "reply"), "Holding")
+
+    undone = school.undo_of(parts)
+    (meaning, reply) = (meaning_card(undone), card_in(undone.json_at("phrases.0"), "reply"))
+    expect marks(ann, meaning) == [true] and level(ann, meaning) == 1
+    expect marks(ann, reply) == [true, false, true] and level(ann, reply) == 0
+    expect undone.json_at("ended_card_ids") == "[{meaning_card(parts, 1)}]"
+    expect school.revisits().json_at("items") == "[]"
+    expect not ida.get("/phrases/{whole.id}").contains("replaced_by")
+    for at in 0..2 {
+      path = "/phrases/{parts.int_at("phrases.{at}.id")}"
+      expect ida.get(path).json_at("replaced_by") == "[{whole.id}]"
+      expect ida.get(path).json_at("deck_ids") == "[]" and ida.get(path).json_at("cards") == "[]"
+      expect is_refused(ida.patch(path, "\{}"), "phrase_replaced")
+    }
+  })
+}
+
+test "a deck gets back the phrases that it had, or all of them, if it has one that the edit left" {
+  with_server(() => {
+    school = new_school()
+    ida = school.ida
+    (p, q) = (ida.post("/phrases", wilco).int_at("id"), ida.post("/phrases", wilco).int_at("id"))
+    for id in [p, p, q] { _ = scene.new_deck(ida, [id]) }
+    merged = school.merge([p, q], wilco)
+    _ = ida.delete("/decks/2/phrases/{merged.int_at("phrases.0.id")}")
+    _ = scene.new_deck(ida, [merged.int_at("phrases.0.id")])
+
+    undone = school.undo_of(merged)
+    expect undone.json_at("phrases.0.deck_ids") == "[1,4]"
+    expect undone.json_at("phrases.1.deck_ids") == "[3,4]"
+  })
+}
+
+test "a phrase that comes back still replaces the one that it was split from" {
+  with_server(() => {
+    school = new_school()
+    _ = school.split(school.teach(hold).id, [taxiing, flying])
+    _ = school.undo_of(school.merge([2, 3], hold))
+    for id in [1, 4] {
+      expect school.ida.get("/phrases/{id}").json_at("replaced_by") == "[2,3]"
+    }
+  })
+}
+
+fn meaning_of(meaning: Str) -> Text {
+  json.object().put("text", "Depart").put("meaning", meaning).finish()
+}
+
+test "a merge can be undone once the fix that followed it has been" {
+  with_server(() => {
+    school = new_school()
+    (ann, a, b) =
+      (school.ann.client, school.teach(meaning_of("take off")), school.teach(meaning_of("takeoff")))
+    _ = answer(ann, a.card("meaning"), "take off")
+    _ = answer(ann, b.card("meaning"), "takeoff")
+    merged = school.merge([a.id, b.id], meaning_of("take-off"))
+    fixed = school.ida.patch("/phrases/{merged.int_at("phrases.0.id")}", meaning_of("takeoff"))
+    expect review_ids(ann, meaning_card(fixed)).is_empty()
+
+    expect is_refused(school.undo_of(merged), "edited_since")
+    unfixed = school.undo_of(fixed)
+    expect unfixed.text_at("phrases.0.cards.0.answer") == "take-off"
+    expect review_ids(ann, meaning_card(unfixed)) == [1, 2]
+    unmerged = school.undo_of(merged)
+    expect review_ids(ann, meaning_card(unmerged, 0)) == [1]
+    expect review_ids(ann, meaning_card(unmerged, 1)) == [2]
+
+    // It doesn't remember "takeoff", which would end its history at any edit.
+    expect review_ids(ann, meaning_card(school.ida.patch("/phrases/{a.id}", "\{}"))) == [1]
   })
 }

@@ -34,7 +34,7 @@ pub fn record_teaching(editor: Editor, edit tx: Tx, lesson: Lesson) {
 
 data LessonCard is Row { lesson_id: Int, card_id: Int }
 
-// The cards that were taught in each lesson, or that carry on one that was.
+// The cards that were taught in each lesson, or that have the reviews of one that was.
 fn covered(instructor: Instructor) -> Rows<LessonCard> {
   """
     select taught_card.lesson_id, card_source.card_id from {access.card_sources(instructor)}
@@ -88,13 +88,16 @@ fn explain(instructor: Instructor, edit tx: Tx, lesson: Lesson) -> Revisit {
     tx.all<Int>("select card_id from {untaught(instructor)} missing where lesson_id = {lesson.id}")
 
   // An untaught card may have replaced one that was already untaught, so this goes back through
-  // those to the edit that began it.
+  // those to the edit that began it. One that an undo brought back also replaces the card that it
+  // was.
   causes = tx.all<Edit>("""
     with recursive lacked as (
-      select card.kind, card.made_by from {access.cards(instructor)} where card.id = any({card_ids})
+      select card.kind, card.made_by, card.restores from {access.cards(instructor)}
+      where card.id = any({card_ids})
       union
-      select card.kind, card.made_by from lacked
-      join {access.cards(instructor)} on card.retired_by = lacked.made_by and card.kind = lacked.kind
+      select card.kind, card.made_by, card.restores from lacked
+      join {access.cards(instructor)} on card.kind = lacked.kind
+        and (card.retired_by = lacked.made_by or card.id = lacked.restores)
       join {access.lessons(instructor)} on lesson.id = {lesson.id}
       where card.made_by > lesson.last_edit_id and not exists (
         select 1 from {covered(instructor)} covered

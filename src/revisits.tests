@@ -106,3 +106,32 @@ test "a split reopens a lesson for its new meaning, unless that leaves the deck"
     expect school.revisits().is_empty()
   })
 }
+
+test "an undo doesn't hide the edit that changed the answer of a card that comes back" {
+  with_server(() => {
+    school = new_school()
+    (ida, taught) = (school.ida, school.teach(roger))
+    changed = ida.patch("/phrases/{taught.id}", `{"reply":"Over"}`)
+    removed = ida.patch("/phrases/{taught.id}", `{"reply":null}`)
+    expect school.revisits().is_empty()
+
+    undone = school.undo(removed.int_at("edit.id"))
+    expect ida.get("/classes/{school.class}/revisits").json_at("items.0.edits")
+      == "[{changed.json_at("edit")},{undone.json_at("edit")}]"
+  })
+}
+
+test "a lesson that taught a merged card covers each duplicate, but one duplicate's covers no other" {
+  with_server(() => {
+    school = new_school()
+    (ida, a, b) = (school.ida, school.teach(roger), school.teach(roger))
+    merged = school.merge([a.id, b.id], roger)
+    _ = ida.post("/lessons/{a.lesson}/taught", "")
+    _ = school.undo(merged.int_at("edit.id"))
+    expect school.revisits().is_empty()
+
+    _ = ida.put("/decks/{a.deck}/phrases/{b.id}", "")
+    _ = ida.put("/decks/{b.deck}/phrases/{a.id}", "")
+    expect school.revisits() == [b.lesson]
+  })
+}

@@ -31,6 +31,8 @@ type Action =
   | fix(Pick, Answers)
   | merge(Pick, Several, Answers)
   | split(Pick, Several, [Answers; 4])
+  | undo_latest  // Of the edits that can still be undone.
+  | undo(how_far_back: u8)
   | study(trainee: OneOfTwo, phrase: Pick, typed: Word)
   | answer_replaced(trainee: OneOfTwo, how_far_back: u8, typed: Word)
   | wait_a_day
@@ -50,10 +52,15 @@ data ModelCard {
   reviews: List<ModelReview>,
   taught_in: Set<Int>,
   came_from: Set<Int>,      // The ids of the cards that it carries on, however many edits ago.
+  went_to: Set<Int>,        // Those that have carried it on, if an edit has ever taken it.
   causes: Set<(Int, Int)>,  // A lesson that lacks it, and an edit that led to that.
 }
 
-data ModelPhrase { id: Int, decks: Set<Int>, cards: List<ModelCard> }
+data ModelPhrase { id: Int, worded: Text, decks: Set<Int>, cards: List<ModelCard> }
+
+// An edit keeps a copy of the phrases that it took, whose cards go on collecting reviews and
+// lessons.
+data ModelEdit { id: Int, before: List<ModelPhrase>, after_ids: List<Int>, stands: Bool }
 
 data ModelLesson { id: Int, class: Int, deck: Int, is_taught: Bool = false }
 
@@ -67,6 +74,7 @@ type Course {
   enrolled: Set<(Int, Int)> = Set(),  // A class and a trainee.
   phrases: List<ModelPhrase> = [],
   replaced: List<ModelCard> = [],
+  edits: List<ModelEdit> = [],  // An undo never stands.
 }
 
 fn Answers.by_kind(self) -> List<(Text, Word?)> {
@@ -129,9 +137,18 @@ fn cards_of(phrases: [ModelPhrase]) -> List<ModelCard> { phrases.flat_map(phrase
 
 fn sorted_ids(cards: [ModelCard]) -> List<Int> { cards.map(card => card.id).sorted() }
 
+// A phrase's id and wording, as the server shows them.
+fn wording_in(shown: Str) -> Text { shown.cut_text(`"deck_ids"`).0 }
+
 // The phrase that has these answers, and comes from the phrases `before`.
 fn successor(before: [ModelPhrase], answers: Answers, shown: Str) -> ModelPhrase {
-  var phrase = ModelPhrase { id: json.parse(shown).at("id").int(), decks: Set(), cards: [] }
+  var phrase = ModelPhrase {
+    id: json.parse(shown).at("id").int(),
+    worded: wording_in(shown),
+    decks: Set(),
+    cards: [],
+  }
+
   for old in before { phrase.decks.add_all(old.decks) }
   for (kind, expected) in answers.by_kind() {
     word = expected else continue
@@ -143,6 +160,7 @@ fn successor(before: [ModelPhrase], answers: Answers, shown: Str) -> ModelPhrase
       reviews: [],
       taught_in: Set(),
       came_from: Set(),
+      went_to: Set(),
       causes: Set(),
     }
 
@@ -150,7 +168,7 @@ fn successor(before: [ModelPhrase], answers: Answers, shown: Str) -> ModelPhrase
       if not card.carries_on(source) { continue }
       for review in source.reviews { _ = card.reviews.push_unique(review) }
       card.taught_in.add_all(source.taught_in)
-      card.came_from.extend(source.came_from.keys() + [source.id])
+      card.came_from.extend(source.came_from.keys() + source.went_to.keys() + [source.id])
     }
 
     card.reviews.sort_by(review => (review.at, review.id))
@@ -219,6 +237,89 @@ fn Course.follow_edit(edit self, before: [ModelPhrase], made: [Answers], reply: 
     after.push(phrase)
   }
 
+  @edits.push(ModelEdit {
+    id: reply.int_at("edit.id"),
+    before,
+    after_ids: after.map(phrase => phrase.id),
+    stands: true,
+  })
+
+  descents = cards_of(after)
+    .map(card => (card.id, sorted_ids(cards_of(before).filter(source => card.carries_on(source)))))
+  for (id, from_ids) in descents { @note_carrying(id, from_ids) }
+  @replace_phrases(before, after, descents, reply)
+}
+
+// Tells the cards that could come back that `id` now carries on these.
+fn Course.note_carrying(edit self, id: Int, from_ids: [Int]) {
+  @update_copies(card => {
+    if from_ids.any(from_id => card.id == from_id or card.went_to.has(from_id)) {
+      _ = card.went_to.add(id)
+    }
+  })
+}
+
+fn Course.update_copies(edit self, change: fn(edit ModelCard)) {
+  for edit made in @edits {
+    for edit phrase in made.before {
+      for edit card in phrase.cards { change(edit card) }
+    }
+  }
+}
+
+fn Course.send_undo(edit self, at: Int) {
+  undone = copy @edits[at]
+  reply = @school.undo(undone.id)
+  is_edited_since = @edits[at + 1..].any(
+    later => later.stands and later.before.any(phrase => undone.after_ids.has(phrase.id))
+  )
+  if not undone.stands or is_edited_since {
+    expect reply.status() == 409
+    expect reply.text_at("code") == if undone.stands { "edited_since" } else { "not_undoable" }
+    return
+  }
+
+  taken = @phrases.filter(phrase => undone.after_ids.has(phrase.id))
+  @phrases.retain(phrase => not undone.after_ids.has(phrase.id))
+  @edits[at].stands = false
+  @edits.push(ModelEdit { id: reply.int_at("edit.id"), before: [], after_ids: [], stands: false })
+
+  var back = undone.before.sorted_by(phrase => phrase.id), descents = List<(Int, List<Int>)>()
+  for position, edit phrase in back {
+    shown = reply.json_at("phrases.{position}")
+    expect wording_in(shown) == phrase.worded
+    phrase.decks.retain(_ => false)
+    for deck in 0..@deck_ids.size {
+      had = undone.before.filter(old => old.decks.has(deck)).map(old => old.id)
+      if taken.any(left => left.decks.has(deck)) and (had.is_empty() or had.has(phrase.id)) {
+        _ = phrase.decks.add(deck)
+      }
+    }
+
+    expect reply.json_at("phrases.{position}.deck_ids")
+      == json.encode(phrase.decks.map(deck => @deck_ids[deck]))
+    for edit card in phrase.cards {
+      was = copy card
+      card.id = card_in(shown, card.kind)
+      _ = card.came_from.add(was.id)
+      card.causes = @causes_of(card, cards_of(taken) + [copy was], reply.int_at("edit.id"))
+      carriers = sorted_ids(cards_of(taken).filter(left => was.went_to.has(left.id)))
+      descents.push((card.id, if carriers.has(card.id) { carriers } else { [was.id] + carriers }))
+      @note_carrying(card.id, [was.id])
+    }
+  }
+
+  @replace_phrases(taken, back, descents, reply)
+}
+
+// Each of `descents` is a card in `after`, and the cards whose histories it has.
+fn Course.replace_phrases(
+  edit self,
+  before: [ModelPhrase],
+  after: [ModelPhrase],
+  descents: [(Int, List<Int>)],
+  reply: Reply,
+) {
   @phrases.extend(after)
 
   (old_cards, new_cards) = (cards_of(before), cards_of(after))
@@ -226,11 +327,9 @@ fn Course.follow_edit(edit self, before: [ModelPhrase], made: [Answers], reply: 
   histories = outcome.at("histories")
     .items()
     .map(item => (item.at("card_id").int(), sorted_ints(item.at("from_card_ids"))))
-  expect histories == new_cards.map(
-    card => (card.id, sorted_ids(old_cards.filter(source => card.carries_on(source))))
-  )
+  expect histories == descents
   expect sorted_ints(outcome.at("ended_card_ids"))
-    == sorted_ids(old_cards.filter(source => not new_cards.any(card => card.carries_on(source))))
+    == sorted_ids(old_cards.filter(source => not descents.any(each => each.1.has(source.id))))
 
   var reopened = List<(Int, Int)>()
   for at, lesson in @lessons {
@@ -274,7 +373,9 @@ fn Course.cards_for(self, trainee: Int) -> List<ModelCard> {
   cards_of(@phrases.filter(phrase => attended.any(lesson => phrase.decks.has(lesson.deck))))
 }
 
-fn ModelCard.counts_answer_to(self, id: Int) -> Bool { @id == id or @came_from.has(id) }
+fn ModelCard.counts_answer_to(self, id: Int) -> Bool {
+  @id == id or @came_from.has(id) or @went_to.has(id)
+}
 
 fn Course.send_answer(edit self, trainee: Int, asked: ModelCard, typed: Word) {
   marked = answer(@trainees[trainee].client, asked.id, typed.name)
@@ -295,6 +396,8 @@ fn Course.send_answer(edit self, trainee: Int, asked: ModelCard, typed: Word) {
       if card.counts_answer_to(asked.id) { card.reviews.push(review) }
     }
   }
+
+  @update_copies(card => if card.counts_answer_to(asked.id) { card.reviews.push(review) })
 
   affected = @cards_for(trainee).filter(card => card.counts_answer_to(asked.id))
   shown = json.parse(marked.body)
@@ -325,6 +428,10 @@ fn Course.act(edit self, action: Action) {
         expect reply.status() == 400 and reply.text_at("code") == "parts_alike"
       }
     }
+    :undo_latest => if @edits.find_last_where(made => made.stands) is some(at) { @send_undo(at) }
+    :undo(how_far_back) => if not @edits.is_empty() {
+      @send_undo(@edits.size - 1 - Int(how_far_back) % @edits.size)
+    }
     :study(trainee, pick, typed) => {
       for card in copy @phrases[pick % @phrases.size].cards { @send_answer(trainee, card, typed) }
     }
@@ -343,6 +450,13 @@ fn Course.act(edit self, action: Action) {
           if phrase.decks.has(lesson.deck) { _ = card.taught_in.add(at) }
         }
       }
+
+      taught = cards_of(@phrases).filter(card => card.taught_in.has(at))
+      @update_copies(card => {
+        card.causes.retain(cause => cause.0 != at)
+        _ = card.taught_in.swap_remove(at)
+        if taught.any(had => card.counts_answer_to(had.id)) { _ = card.taught_in.add(at) }
+      })
     }
     :include_or_remove(deck, pick) => {
       at = pick % @phrases.size
@@ -515,6 +629,73 @@ test "the server agrees with the model throughout a long course" {
     for _ in 0..4 {
       for _ in 0..15 { course.act(draw_action(edit rng)) }
       course.compare()
+    }
+  })
+}
+
+// Undos come in runs, so that an edit is often undone after others that followed it.
+fn Course.act_and_undo(edit self, edit rng: random.Rng) {
+  for _ in 0..6 { @act(draw_action(edit rng)) }
+  @act(:undo(u8(rng.below(8))))
+  while rng.chance(0.6) { @act(:undo_latest) }
+}
+
+test "the server agrees with the model throughout a long course with undos" {
+  set_time_limit(5m)
+  seed = each(0..12)
+  with_server(() => {
+    var course = new_course(), rng = random.new(u64(seed))
+    for _ in 0..4 {
+      for _ in 0..3 { course.act_and_undo(edit rng) }
+      course.compare()
+    }
+
+    for _ in 0..course.edits.size { course.act(:undo_latest) }
+    course.compare()
+  })
+}
+
+// What everyone is shown, apart from cards' ids. None of this comes from the model.
+fn Course.observe(self) -> List<Text> {
+  ida = @school.ida
+  var seen = list_all(ida, "/phrases", item => without_ids(item))
+  for trainee in @trainees {
+    seen += list_all(trainee.client, "/cards", item => {
+      "{trainee.id} {without_ids(item)} {trainee.client.get("/cards/{item.at("id").int()}/reviews").body}"
+    }).sorted()
+  }
+
+  for class in @class_ids {
+    seen += list_all(ida, "/classes/{class}/revisits", item => {
+      "{item.at("id").int()} lacks {item.at("untaught_cards").int()}"
+    })
+  }
+
+  seen
+}
+
+// A card's id comes first, and a phrase's isn't dropped.
+fn without_ids(item: json.Node) -> Text {
+  if item.at("kind").opt_text() is not none { return item.json().cut(',').1 else "" }
+  item.json().cut_text(`"cards"`).0
+    + item.at("cards").items().map(card => without_ids(card)).join(" ")
+}
+
+test "an edit that's undone at once leaves everything as it was, at any point in a course" {
+  set_time_limit(5m)
+  seed = each(100..104)
+  with_server(() => {
+    var course = new_course(), rng = random.new(u64(seed))
+    for _ in 0..5 {
+      course.act_and_undo(edit rng)
+      (seen, edit_count) = (course.observe(), course.edits.size)
+      while course.edits.size == edit_count {
+        action = draw_action(edit rng)
+        if action is :fix(..) | :merge(..) | :split(..) { course.act(action) }
+      }
+
+      course.act(:undo_latest)
+      expect course.observe() == seen
     }
   })
 }

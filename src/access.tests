@@ -23,7 +23,7 @@ test "classmates share a card, but not its history or its schedule" {
   })
 }
 
-test "a classmate can't tell that a trainee has answered, even after a split and a merge" {
+test "a classmate can't tell that a trainee has answered, even after a split, a merge and an undo" {
   set_time_limit(5m)
   two_worlds.run(with_server, worlds => {
     school = new_school()
@@ -37,8 +37,10 @@ test "a classmate can't tell that a trainee has answered, even after a split and
     _ = bo.client.get("/cards?due=true")
     parts = school.split(taught.id, [roger, `{"text":"Copied","meaning":"Received"}`])
     _ = bo.client.get("/cards")
-    _ = school.merge([parts.int_at("phrases.0.id"), parts.int_at("phrases.1.id")], roger)
+    merged = school.merge([parts.int_at("phrases.0.id"), parts.int_at("phrases.1.id")], roger)
     _ = answer(bo.client, card, "Received")
+    _ = bo.client.get("/cards")
+    _ = school.undo(merged.int_at("edit.id"))
     worlds.also_get(["/cards?due=true", "/cards?limit=1"])
   })
 }

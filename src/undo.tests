@@ -1,5 +1,6 @@
 import json
 import keys
+import tasks
 import server/scenarios { Reply, TestClient }
 import ./scene { School, answer, card_in, listed_card, marks, new_school, with_server }
 
@@ -268,5 +269,109 @@ test "a merge can be undone once the fix that followed it has been" {
 
     // It doesn't remember "takeoff", which would end its history at any edit.
     expect review_ids(ann, meaning_card(school.ida.patch("/phrases/{a.id}", "\{}"))) == [1]
+  })
+}
+
+// ## Answers that drift
+
+type Rewording = fix | merge | split
+
+// The phrase that has this meaning is the first in the reply.
+fn School.reword_by(self, kind: Rewording, id: Int, meaning: Str) -> Reply {
+  match kind {
+    :fix => @ida.patch("/phrases/{id}", meaning_of(meaning))
+    :merge => @merge([id, @ida.post("/phrases", hold).int_at("id")], meaning_of(meaning))
+    :split => @split(id, [meaning_of(meaning), hold])
+  }
+}
+
+test "a review that an undo keeps never goes on to count toward another answer" {
+  (first, second) = (each(Rewording.all), each(Rewording.all))
+  with_server(() => {
+    school = new_school()
+    for (meaning, kept) in [("a part", 0), ("Apart!", 1)] {
+      (ann, taught) = (school.ann.client, school.teach(meaning_of("a-part")))
+
+      // "apart" is only the answer in between two edits.
+      outer = school.reword_by(first, taught.id, "A-part")
+      middle = school.reword_by(second, outer.int_at("phrases.0.id"), "apart")
+      _ = answer(ann, meaning_card(middle), "apart")
+      inner = school.reword_by(:fix, middle.int_at("phrases.0.id"), "a-part")
+      for edited in [inner, middle, outer] {
+        expect marks(ann, meaning_card(school.undo_of(edited))) == [true]
+      }
+
+      expect marks(ann, meaning_card(school.reword_by(:fix, taught.id, meaning))).size == kept
+    }
+  })
+}
+
+test "a card that comes back remembers its own earlier answers, and not a duplicate's" {
+  (own, duplicate, kept) = each(("a-part", "apart", 1), ("apart", "a-part", 0))
+  with_server(() => {
+    school = new_school()
+    (ann, a, b) =
+      (school.ann.client, school.teach(meaning_of(own)), school.teach(meaning_of(duplicate)))
+    _ = answer(ann, a.card("meaning"), own)
+    _ = school.reword_by(:fix, a.id, "a-part")
+    _ = school.undo_of(school.merge([a.id, b.id], meaning_of("a-part")))
+    expect marks(ann, meaning_card(school.reword_by(:fix, a.id, "a part"))).size == kept
+  })
+}
+
+// ## At the same time
+
+test "answers that race an undo are each in the history once, and in its schedule" {
+  kind = each(Rewording.all)
+  with_server(() => {
+    school = new_school()
+    (ann, taught) = (school.ann.client, school.teach(meaning_of("Go")))
+    edited = school.reword_by(kind, taught.id, "GO!")
+    (undone, old_card, new_card) = simulate(
+      only: [],
+      () => tasks.all(
+        () => school.undo_of(edited),
+        () => answer(ann, taught.card("meaning"), "Go").status(),
+        () => answer(ann, meaning_card(edited), "No idea").status(),
+      ),
+    )
+    expect (old_card, new_card) == (201, 201)
+    expect review_ids(ann, meaning_card(undone)).sorted() == [1, 2]
+    expect level(ann, meaning_card(undone)) == 0
+  })
+}
+
+test "of two undos and a later edit at once, only one undo is made, and none after the edit" {
+  with_server(() => {
+    school = new_school()
+    merged = school.merge([school.teach(wilco).id, school.teach(wilco).id], wilco)
+    statuses = simulate(
+      only: [],
+      () => tasks.all(
+        () => school.undo_of(merged).status(),
+        () => school.undo_of(merged).status(),
+        () => school.ida.patch("/phrases/3", typo).status(),
+      ),
+    )
+    expect [statuses.0, statuses.1, statuses.2].sorted() == [200, 409, 409]
+    expect school.ida.get("/edits").int_at("items.size") == 2
+  })
+}
+
+test "whatever fails, an undo that's retried is made once and in full" {
+  set_time_limit(5m)
+  with_server(() => {
+    var school = new_school()
+    (ann, a, b) = (school.ann.client, school.teach(wilco), school.teach(wilco))
+    _ = answer(ann, a.card("meaning"), "Will comply")
+    merged = school.merge([a.id, b.id], wilco)
+    _ = answer(ann, meaning_card(merged), "No idea")
+    school.ida = school.ida.with_header("idempotency-key", "k")
+    _ = simulate(() => school.undo_of(merged))
+    undone = school.undo_of(merged)
+    expect marks(ann, meaning_card(undone, 0)) == [true, false]
+    expect marks(ann, meaning_card(undone, 1)) == [false]
+    expect ann.get("/cards").int_at("items.size") == 2
+    expect school.ida.get("/edits").int_at("items.size") == 2
   })
 }

@@ -308,5 +308,27 @@ pub Migrations is db.Schema {
     ),
     db_rules.drop("card_has_every_source"),
     db_rules.drop("source_is_inherited"),
+    db_rules.on_insert(
+      "restored_card_is_as_it_was",
+      "card",
+      """
+        new.restores is null or exists (
+          select 1 from card original join edit undo on undo.undoes = original.retired_by
+          where original.id = new.restores and undo.id = new.made_by
+            and original.phrase_id = new.phrase_id and original.kind = new.kind
+            and original.answer = new.answer
+            and (new.earlier_answers || new.answer) @> original.earlier_answers
+        ) and not exists (
+          select 1 from card_source link join card carrier on carrier.id = link.card_id
+          where link.source_id = new.restores
+            and carrier.answer <> all(new.earlier_answers || new.answer))
+        """,
+    ),
+    // An older build that's still running mustn't make an edit that a later undo wouldn't know of.
+    db_rules.on_insert(
+      "edit_is_recorded",
+      "edit",
+      "exists (select 1 from edit_phrase where edit_id = new.id)",
+    ),
   ]
 }

@@ -68,6 +68,50 @@ fn another_heir(source_ids: [Int], has_itself: Bool) -> Text {
     """)
 }
 
+test "the database refuses a restored card that isn't its original, with just its reviews since" {
+  with_server(() => {
+    // Card 3 carries on 1 and 2. The undo, which is edit 2, brings those back as 4 and 5.
+    school = new_school()
+    _ = school.merge([school.teach(over).id, school.teach(over).id], over.replace("Go on", "GO ON"))
+    expect school.undo(1).status() == 200
+    _ = school.merge([1, 2], over)
+    for source_id in [2, 5] {
+      expect refusal("insert into card_source values (4, {source_id})")
+        .contains("source_is_inherited")
+    }
+
+    _ = school.undo(3)
+    expect refusal("insert into card_source values (4, 6)").contains("source_is_inherited")
+    _ = school.ida.patch("/phrases/1", `{"meaning":"Out"}`)
+
+    // These carried card 1 on, and are retired by now.
+    (sources, remembered) = ([1, 3, 4, 6, 7], ["GO ON"])
+    expect restore_again(sources[1..], "Go on", remembered).contains("card_has_every_source")
+    expect restore_again(sources[..4], "Go on", remembered).contains("card_has_every_source")
+    expect restore_again(sources + [2], "Go on", remembered).contains("source_is_inherited")
+    expect restore_again(sources, "GO ON", ["Go on"]).contains("restored_card_is_as_it_was")
+    expect restore_again(sources, "Go on", []).contains("restored_card_is_as_it_was")
+    expect restore_again(sources, "Go on", remembered) == "it was accepted"
+  })
+}
+
+// The card is retired from the start, since its phrase already has one of its kind.
+fn restore_again(source_ids: [Int], answer: Str, earlier_answers: [Str]) -> Text {
+  refusal("""
+    with restored as (
+      insert into card (phrase_id, kind, prompt, answer, earlier_answers, made_by, retired_by, restores)
+      values (1, 'meaning', 'Over', {answer}, {earlier_answers}::text[], 2, 5, 1) returning id)
+    insert into card_source
+    select id, unnest({source_ids}::bigint[]) from restored union select id, id from restored
+    """)
+}
+
+test "the database refuses an edit that records nothing, as an earlier release would make" {
+  with_server(() => {
+    expect refusal("insert into edit values (1, 'fix', 1, now())").contains("edit_is_recorded")
+  })
+}
+
 test "the database refuses to have a card forget what it was" {
   with_server(() => {
     school = new_school()
@@ -87,6 +131,13 @@ fn breaks_a_schedule(statement: sql.Statement) -> Bool {
   false
 }
 
+// With this, edit 99 breaks no rule by having no phrases.
+const recorded: Sql = """
+  recorded as (
+    insert into edit_phrase (edit_id, side, phrase_id, text, meaning, deck_ids)
+    values (99, 'before', 1, 'Roger', 'Out', array[1]))
+  """
+
 test "the database refuses a schedule that's wrong, stale, missing or left on a retired card" {
   with_server(() => {
     school = new_school()
@@ -102,13 +153,13 @@ test "the database refuses a schedule that's wrong, stale, missing or left on a 
     )
     expect breaks_a_schedule("insert into review values (99, {school.ann.id}, 1, now(), false)")
     expect breaks_a_schedule("""
-      with made as (insert into edit values (99, 'fix', 1, now()))
+      with made as (insert into edit values (99, 'fix', 1, now())), {recorded}
       update card set retired_by = 99 where id = {card}
       """)
 
     // This edit does everything but store the new card's schedule.
     expect breaks_a_schedule("""
-      with made as (insert into edit values (99, 'merge', 1, now())),
+      with made as (insert into edit values (99, 'merge', 1, now())), {recorded},
         retired as (update card set retired_by = 99 where id = {card} returning *),
         heir as (insert into card select 99, phrase_id, kind, prompt, answer, 99 from retired),
         dropped as (delete from schedule)
@@ -224,7 +275,7 @@ const second_release_rows: Sql = """
   """
 
 test "a stored context is blanked with no edit, and stored cards are otherwise as they were" {
-  test_db.run(main.main, Migrations.steps, inserts: [second_release_rows], () => {
+  test_db.run(main.main, Migrations.steps[..24], inserts: [second_release_rows], () => {
     ann = scene.with_token("ann", scene.admin().post("/accounts/2/token", "").text_at("token"))
     card = scene.listed_card(ann, 5)
     expect card.at("level").int() == 1 and card.at("due_at").text() == "2027-02-02T09:00:00.000Z"
@@ -235,5 +286,55 @@ test "a stored context is blanked with no edit, and stored cards are otherwise a
 
     expect scene.admin().get("/classes/1/revisits").json_at("items") == "[]"
     expect card.at("context").text() == "Told to ____, at a holding point"
+  })
+}
+
+// What the release before undos left after a fix, a merge, and Ann's answer to the merged card. Its
+// last phrase is from the first release, and would now be refused, since its reply can't be seen.
+const third_release_rows: Sql = """
+  do $$ begin
+  insert into account (name, role) values ('ann', 'trainee');
+  insert into edit (kind, instructor_id, made_at) values ('fix', 1, now()), ('merge', 1, now());
+  insert into phrase (text, meaning, reply, made_by, retired_by) values
+    ('Wilco', 'Will comply', null, null, 2), ('WILCO', 'Will comply', null, null, 2),
+    ('Wilco', 'Will comply', null, 2, null), ('Over', 'Go on', chr(173), null, null);
+  insert into card (phrase_id, kind, prompt, answer, made_by, retired_by)
+    select id, 'meaning', text, meaning, made_by, retired_by from phrase order by id;
+  insert into card (phrase_id, kind, prompt, answer) values (4, 'reply', 'Over', chr(173));
+  insert into card_source select id, id from card union values (3, 1), (3, 2);
+  insert into deck (name) values ('Basics');
+  insert into deck_phrase values (1, 3);
+  insert into class (name) values ('Spring');
+  insert into enrollment values (1, 2);
+  insert into lesson (class_id, deck_id, title, taught_at) values (1, 1, 'One', now());
+  insert into taught_card values (1, 1), (1, 2);
+  insert into review values (1, 2, 3, '2027-02-01 09:00Z', true);
+  insert into schedule values (3, 2, 1, '2027-02-02 09:00Z');
+  end $$
+  """
+
+test "an earlier release's edits are listed but can't be undone, and a new edit of its cards can" {
+  test_db.run(main.main, Migrations.steps[..24], inserts: [third_release_rows], () => {
+    admin = scene.admin()
+    ann = scene.with_token("ann", admin.post("/accounts/2/token", "").text_at("token"))
+    listed = admin.get("/edits")
+    expect listed.text_at("items.0.kind") == "merge" and listed.text_at("items.1.kind") == "fix"
+    expect not listed.contains("before") and not listed.contains("after")
+    expect admin.get("/phrases/1").json_at("replaced_by") == "[3]"
+
+    _ = admin.patch("/phrases/3", `{"meaning":"Understood"}`)
+    for id in [1, 2] {
+      refused = admin.post("/edits/{id}/undo", "")
+      expect refused.status() == 409 and refused.text_at("code") == "not_undoable"
+    }
+
+    id = admin.post("/edits/3/undo", "").int_at("phrases.0.cards.0.id")
+    card = scene.listed_card(ann, id)
+    expect card.at("level").int() == 1 and card.at("due_at").text() == "2027-02-02T09:00:00.000Z"
+    expect scene.marks(ann, id) == [true]
+    expect admin.get("/classes/1/revisits").json_at("items") == "[]"
+
+    _ = admin.patch("/phrases/4", `{"reply":null}`)
+    expect admin.post("/edits/5/undo", "").text_at("phrases.0.cards.1.answer") == "\u{ad}"
   })
 }

@@ -176,10 +176,7 @@ pub fn add_sources(editor: Editor, edit tx: Tx, card_id: Int, source_ids: [Int])
 
 // Cards that came from one split share a source, which a merge of them has to take only once.
 fn inherit(editor: Editor, edit tx: Tx, descent: Descent) {
-  sources = editor.card_sources()
-  source_ids = tx.all<Int>(
-    "select distinct source_id from {sources} where card_id = any({descent.from_card_ids})"
-  )
+  source_ids = progress.sources_of(edit tx, editor.histories(), descent.from_card_ids)
   add_sources(editor, edit tx, descent.card_id, source_ids)
 
   // With one predecessor the histories are the same, and so are the schedules. Copying them keeps a
@@ -187,7 +184,7 @@ fn inherit(editor: Editor, edit tx: Tx, descent: Descent) {
   if descent.from_card_ids is [only] {
     progress.copy_schedules(editor, edit tx, only, descent.card_id)
   } else {
-    progress.recalculate_for_everyone(editor, edit tx, descent.card_id)
+    progress.recalculate_for_everyone(editor, edit tx, [descent.card_id])
   }
 }
 

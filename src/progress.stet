@@ -5,51 +5,62 @@ import ./access { Editor, Histories, Schedules }
 import ./history { History, Review }
 import ./spacing { Schedule }
 
-pub fn sources_of(edit tx: Tx, histories: Histories, card_id: Int) -> List<Int> {
-  tx.all<Int>("select source_id from {histories.sources} where card_id = {card_id}")
+pub fn sources_of(edit tx: Tx, histories: Histories, card_ids: [Int]) -> List<Int> {
+  tx.all<Int>("select distinct source_id from {histories.sources} where card_id = any({card_ids})")
 }
 
-data TraineeReview is Row { trainee_id: Int, review: Review }
+data TraineeReview is Row { trainee_id: Int, card_id: Int, review: Review }
 
-// Leaves out a trainee who has no reviews.
 fn load(
   edit tx: Tx,
   histories: Histories,
-  card_id: Int,
+  source_ids: [Int],
   trainee_ids: [Int],
-) -> List<(Int, History)> {
-  source_ids = sources_of(edit tx, histories, card_id)
-  found = tx.all<TraineeReview>("""
-    select trainee_id, reviewed_at, id, is_correct from {histories.reviews}
+) -> List<TraineeReview> {
+  tx.all<TraineeReview>("""
+    select trainee_id, card_id, reviewed_at, id, is_correct from {histories.reviews}
     where card_id = any({source_ids}) and trainee_id = any({trainee_ids})
     order by trainee_id
     """)
-  found
-    .chunks_by(each => each.trainee_id)
-    .map(own => (own[0].trainee_id, history.merge(own.map(each => each.review))))
 }
 
 pub fn history_of(edit tx: Tx, histories: Histories, card_id: Int, trainee_id: Int) -> History {
-  [(_, found)] = load(edit tx, histories, card_id, [trainee_id]) else return history.merge([])
-  found
+  source_ids = sources_of(edit tx, histories, [card_id])
+  history.merge(load(edit tx, histories, source_ids, [trainee_id]).map(each => each.review))
 }
+
+data CardWithSources is Row { card_id: Int, source_ids: Set<Int> }
 
 data StoredSchedule is Row { trainee_id: Int, card_id: Int, schedule: Schedule }
 
-// A schedule is always worked out from the whole history, so it can't drift from that.
+// A schedule is always worked out from the whole history, so it can't drift from that. A review
+// that several of the cards share is only read once.
 pub fn recalculate(
   edit tx: Tx,
   histories: Histories,
   stored: Writable<Schedules, Everyone>,
-  card_id: Int,
+  card_ids: [Int],
   trainee_ids: [Int],
 ) {
-  schedules = load(edit tx, histories, card_id, trainee_ids)
-    .filter_map(((trainee_id, past)) => StoredSchedule {
-      trainee_id,
-      card_id,
-      schedule: try spacing.schedule_for(past),
-    })
+  cards = tx.all<CardWithSources>("""
+    select card_id, array_agg(source_id) as source_ids from {histories.sources}
+    where card_id = any({card_ids}) group by card_id
+    """)
+  source_ids = Set.of(cards.flat_map(card => card.source_ids.keys())).keys()
+  found = load(edit tx, histories, source_ids, trainee_ids)
+
+  var schedules = List<StoredSchedule>()
+  for own in found.chunks_by(each => each.trainee_id) {
+    for card in cards {
+      reviews = own.filter(each => card.source_ids.has(each.card_id)).map(each => each.review)
+      schedule = spacing.schedule_for(history.merge(reviews)) else continue
+      schedules.push(StoredSchedule {
+        trainee_id: own[0].trainee_id,
+        card_id: card.card_id,
+        schedule,
+      })
+    }
+  }
 
   _ = tx.insert_all(
     stored,
@@ -59,14 +70,14 @@ pub fn recalculate(
 }
 
 // Histories are read a few trainees at a time, so that a large school's needn't fit in memory.
-pub fn recalculate_for_everyone(editor: Editor, edit tx: Tx, card_id: Int) {
+pub fn recalculate_for_everyone(editor: Editor, edit tx: Tx, card_ids: [Int]) {
   histories = editor.histories()
-  source_ids = sources_of(edit tx, histories, card_id)
+  source_ids = sources_of(edit tx, histories, card_ids)
   trainee_ids = tx.all<Int>(
     "select distinct trainee_id from {histories.reviews} where card_id = any({source_ids})"
   )
   for batch in trainee_ids.chunks(50) {
-    recalculate(edit tx, histories, editor.schedules(), card_id, batch)
+    recalculate(edit tx, histories, editor.schedules(), card_ids, batch)
   }
 }
 

@@ -123,11 +123,9 @@ fn answer_card(answerer: Answerer, edit tx: Tx, id: Int, attempt: Attempt) -> Cr
     values ({review_id}, {trainee.id}, {id}, now(), {answers.are_same(attempt.answer, card.answer)})
     returning *
     """))
-  for heir_id in heir_ids {
-    progress.recalculate(edit tx, access.own_histories(trainee), answerer.schedules(), heir_id, [
-      trainee.id,
-    ])
-  }
+  progress.recalculate(edit tx, access.own_histories(trainee), answerer.schedules(), heir_ids, [
+    trainee.id,
+  ])
 
   schedules = tx.all<CardSchedule>(
     "select * from {answerer.schedules()} where card_id = any({studied_ids}) order by card_id"

@@ -13,7 +13,11 @@ import ./phrases { InDeck }
 import ./progress
 import ./survival { OldCard }
 
-pub fn add_routes(edit router: http.Router<Text>) { router.change("POST /edits/:id/undo", undo) }
+pub fn add_routes(edit router: http.Router<Text>) {
+  // A merge replays its reviews for one card at a time, and its undo for up to ten. A transaction
+  // can't yield, so this has ten times the usual CPU time.
+  router.with(http.Options { cpu: 2.5s }, group => group.change("POST /edits/:id/undo", undo))
+}
 
 fn undo(editor: Editor, edit tx: Tx, id: Int) -> Outcome {
   undone = edit_log.find(editor.instructor, edit tx, id)
@@ -128,11 +132,20 @@ fn restore_cards(
   edits.retire(editor, edit tx, made, retired)
   progress.drop_schedules(editor, edit tx, retired.map(card => card.id))
 
-  originals.map(original => if original.has_survived {
+  histories = originals.map(original => if original.has_survived {
     reword_back(editor, edit tx, original, taken)
   } else {
     bring_back(editor, edit tx, made, original, taken)
   })
+
+  // The duplicates of a merge may share most of their reviews, so each kind's are replayed
+  // together.
+  for kind in cards.Kind.all {
+    ids = tx.all<Int>("select id from {editor.cards()} where made_by = {made.id} and kind = {kind}")
+    progress.recalculate_for_everyone(editor, edit tx, ids)
+  }
+
+  histories
 }
 
 // The card has another id by now if a later edit retired it, and was undone.
@@ -179,9 +192,8 @@ fn bring_back(
   )
 
   carrier_ids = carriers.map(card => card.id)
-  source_ids = progress.sources_of(edit tx, editor.histories(), original.id) + carrier_ids
+  source_ids = progress.sources_of(edit tx, editor.histories(), [original.id]) + carrier_ids
   edits.add_sources(editor, edit tx, card_id, source_ids)
-  progress.recalculate_for_everyone(editor, edit tx, card_id)
   Descent {
     card_id,
     from_card_ids: [original.id] + carrier_ids.filter(id => taken.any(card => card.id == id)),

@@ -1,5 +1,6 @@
 #!/usr/bin/env python3
-"""Runs the built server on a large school, and makes the largest edits while trainees answer."""
+"""Runs the built server on a large school, and makes and undoes the largest edits while trainees answer."""
+import contextlib
 import http.client
 import json
 import os
@@ -7,7 +8,8 @@ import subprocess
 import threading
 import time
 
-TRAINEES, PHRASES, REVIEWS_EACH, ANSWERING = 1000, 3000, 10, 8
+TRAINEES, REVIEWS_EACH = int(os.environ.get("TRAINEES", 1000)), int(os.environ.get("REVIEWS_EACH", 10))
+PHRASES, ANSWERING = 3000, 8
 ADMIN = "a token that only this test uses"
 
 
@@ -94,18 +96,28 @@ def keep_answering(token, first_card, stop, sent, failures):
         failures.append(failure)
 
 
-def edit_while_trainees_answer():
-    tokens = [call(ADMIN, "POST", f"/accounts/{2 + n}/token")["token"] for n in range(ANSWERING)]
-    stop, sent, failures = threading.Event(), dict.fromkeys(tokens, 0), []
-    affected = tokens[::2]  # The others answer cards that no edit touches.
+# `sent` counts each trainee's answers. Those who aren't `affected` answer cards that no edit touches.
+@contextlib.contextmanager
+def answering(sent, affected):
+    stop, failures = threading.Event(), []
     threads = [
         threading.Thread(target=keep_answering, args=(t, 1 if t in affected else 31, stop, sent, failures))
-        for t in tokens
+        for t in sent
     ]
     for thread in threads:
         thread.start()
     try:
         time.sleep(0.5)
+        yield
+    finally:
+        stop.set()
+        for thread in threads:
+            thread.join()
+    assert not failures, failures
+
+
+def edit_while_trainees_answer(sent, affected):
+    with answering(sent, affected):
         merge = {"phrase_ids": list(range(1, 11)), "into": longest_wording(0)}
         merged = timed(ADMIN, "POST", "/merges", merge)["phrases"][0]
         split = {"into": [longest_wording(n) for n in range(10)]}
@@ -114,11 +126,6 @@ def edit_while_trainees_answer():
         merge["phrase_ids"] = [part["id"] for part in parts]
         merged = timed(ADMIN, "POST", "/merges", merge)["phrases"][0]
         fixed = timed(ADMIN, "PATCH", f"/phrases/{merged['id']}", {"reply": "Wilco"})
-    finally:
-        stop.set()
-        for thread in threads:
-            thread.join()
-    assert not failures, failures
 
     card = merged["cards"][0]["id"]
     for token in affected:
@@ -136,8 +143,38 @@ def edit_while_trainees_answer():
     assert len(timed(ADMIN, "GET", "/classes/1/revisits")["items"]) == 11
     assert len(timed(ADMIN, "GET", "/lessons/1/untaught-cards")["items"]) == 1
     assert len(timed(ADMIN, "GET", "/phrases?deck_id=1&search=hold")["items"]) == 100
-    assert len(timed(tokens[0], "GET", "/cards?due=true")["items"]) == 100
-    timed(tokens[0], "POST", f"/cards/{card}/reviews", {"answer": "\U0001039f" * 1000})
+    assert len(timed(affected[0], "GET", "/cards?due=true")["items"]) == 100
+    timed(affected[0], "POST", f"/cards/{card}/reviews", {"answer": "\U0001039f" * 1000})
+
+
+# Undoing the second merge is the largest undo: each of 30 cards comes back with 100,000 reviews.
+def undo_while_trainees_answer(sent, affected):
+    with answering(sent, affected):
+        for edit in [4, 3, 2, 1]:
+            phrases = timed(ADMIN, "POST", f"/edits/{edit}/undo")["phrases"]
+
+    # Each card has its own reviews again, and the one answer that was sent to the merged card.
+    assert [phrase["text"] for phrase in phrases] == [f"Hold {n}" for n in range(1, 11)]
+    for token in affected:
+        for at, phrase in enumerate(phrases):
+            reviews = call(token, "GET", f"/cards/{phrase['cards'][0]['id']}/reviews")["reviews"]
+            expected = REVIEWS_EACH + len(range(at, sent[token], 10)) + (token == affected[0])
+            assert len({review["id"] for review in reviews}) == len(reviews) == expected
+    assert call(ADMIN, "GET", "/classes/1/revisits")["items"] == []
+
+
+# A full page of the edits that have the most to show, in lines that are the slowest to read.
+def list_largest_edits():
+    def wording(number):
+        lines = dict(text="x", context=f"{number}", meaning="x", missing_word="x", reply="x")
+        return {name: end.rjust(300, "\U0001039f") for name, end in lines.items()}
+
+    for _ in range(50):
+        phrase = call(ADMIN, "POST", "/phrases", wording(0))
+        split = call(ADMIN, "POST", f"/phrases/{phrase['id']}/split", {"into": [wording(n) for n in range(10)]})
+        call(ADMIN, "POST", f"/edits/{split['edit']['id']}/undo")
+    listed = timed(ADMIN, "GET", "/edits")["items"]
+    assert [len(edit["before"]) + len(edit["after"]) for edit in listed] == [11] * 100
 
 
 # A full page of missing-word cards, whose words and contexts are the slowest to compare.
@@ -160,7 +197,11 @@ server = subprocess.Popen([os.environ["PROGRAM"]], env={**os.environ, "ADMIN_TOK
 try:
     wait_until_up()
     fill()
-    edit_while_trainees_answer()
+    tokens = [call(ADMIN, "POST", f"/accounts/{2 + n}/token")["token"] for n in range(ANSWERING)]
+    answers_sent = dict.fromkeys(tokens, 0)
+    edit_while_trainees_answer(answers_sent, tokens[::2])
+    undo_while_trainees_answer(answers_sent, tokens[::2])
+    list_largest_edits()
     list_slowest_contexts()
 finally:
     server.terminate()

@@ -3,17 +3,18 @@
 An HTTP service, on Postgres, where trainee pilots study aviation English. Each phrase produces up
 to three cards: its meaning, a missing word and the correct reply. When an instructor fixes, merges
 or splits phrases, the service works out which cards survive, combines their histories, recalculates
-every trainee's next review, and says which lessons have to be taught again.
+every trainee's next review, and says which lessons have to be taught again. An edit can be undone.
 
 ## Running it
 `stet build` writes tmp/main. It needs Postgres 14 or later, and creates its own tables. HOST and
-PORT default to 127.0.0.1 and 8080. Several copies can share one database. Stop any copies of the first
-release before starting this one, since the database then refuses some of their writes.
+PORT default to 127.0.0.1 and 8080. Several copies can share one database. Stop any copies of an earlier
+release before starting this one, since the database then refuses some of their writes, and they won't
+start on it again.
 
     export ADMIN_TOKEN=$(openssl rand -hex 16)
     DATABASE_URL=postgres://… tmp/main &    # or, on a development database: kit/bin/with-database tmp/main &
 
-On an empty database, this teaches a phrase, has a trainee answer it, and then splits it:
+On an empty database, this teaches a phrase, has a trainee answer it, splits it, and undoes that:
 
     api() { curl -s -H "Authorization: Bearer $1" -X "$2" "127.0.0.1:8080$3" ${4:+--json "$4"}; echo; }
     api $ADMIN_TOKEN POST /accounts '{"name": "Ann", "role": "trainee"}'
@@ -31,6 +32,7 @@ On an empty database, this teaches a phrase, has a trainee answer it, and then s
       {"text": "Hold", "context": "Flying", "meaning": "Circle", "reply": "Holding"}]}'
     api $ANN GET /cards                         # Both reply cards have kept her history.
     api $ADMIN_TOKEN GET /classes/1/revisits    # Week 1 didn't teach "Circle".
+    api $ADMIN_TOKEN POST /edits/1/undo         # "Hold" is back, with her history.
 
 ## Routes
 A *wording* is `{text, meaning, missing_word?, reply?, context?}`. Lists come in pages of up to 100:
@@ -46,6 +48,8 @@ done once, apart from issuing a token.
 | | `PATCH /phrases/:id` | **Fixes** the fields that are sent. A null clears an optional one |
 | | `POST /merges` | **Merges** `{phrase_ids, into: wording}` |
 | | `POST /phrases/:id/split` | **Splits** `{into: [wording, …]}` |
+| | `GET /edits/:id`, `GET /edits` | What an edit changed. The list is newest first, and takes `?phrase_id=` |
+| | `POST /edits/:id/undo` | **Undoes** a fix, merge or split |
 | | `POST /decks`, `GET /decks` | `{name}` |
 | | `PUT` or `DELETE /decks/:id/phrases/:phrase_id` | |
 | | `POST /classes`, `GET /classes` | `{name}` |
@@ -58,18 +62,34 @@ done once, apart from issuing a token.
 | | `POST /cards/:id/reviews` | Marks `{answer}`, ignoring case and punctuation, and sets the next review |
 | | `GET /cards/:id/reviews` | The card's history |
 
-Each of the three edits replies with the resulting `phrases`, the `histories` that each card carries
+Each of the four edits replies with the resulting `phrases`, the `histories` that each card carries
 on, the `ended_card_ids` whose histories stop there, and the `lessons_to_revisit`.
+
+**Seeing and undoing edits.** An edit shows the phrases that it took in `before`, and those that it left
+in `after`, each with its id and its wording at the time. Once it's undone it has `undone_by`, and its
+undo has `undoes`. Edits that an earlier release stored have neither list.
+
+An undo brings back the phrases in `before`, with their ids and wordings, and retires any that the edit
+made, whose `replaced_by` then names those. Each card gets its history back, with any answers given since
+to it or to a card that carried it on. It may have a new id. NOTES.md says which decks get each phrase,
+and which lessons cover it. An undo gets 409 with the code `not_undoable` if the edit is already undone,
+is an undo, or is from an earlier release. It gets 409 with `edited_since` if a later edit that isn't
+undone took one of the phrases in `after`, so undo several edits last first.
 
 **Writing answers.** Instructors should know that most marks are only punctuation, even where they carry
 meaning. "-RA" is the same answer as "RA", "M.82" as "M82", and 5' as 5". A trainee who types either is
 marked right, and an edit from one to the other keeps the history. An answer that hangs on such a mark is
 best put in words, such as "light rain". A mark inside a number does count, so 118.5 isn't 1185.
 
+**Writing contexts.** A missing-word card's context is blanked by the same rule as its text, and no more
+widely. So the missing word "hold" still shows in "holds", and beside a symbol, as in "<hold>" or
+"hold=stop". The missing word "takeoff" leaves "take off" showing. Word a context so that it doesn't
+give the answer away like that.
+
 **Cards that look alike.** A split gets 400 with the code `parts_alike` if two parts have the same text
 and context, or if their missing-word cards would look alike, as two that ask "Turn ____" do. A context
 tells them apart, unless it too is alike once it's blanked. Only a split checks this, and only among its
-own parts. Adding, fixing and merging phrases don't, since duplicates are allowed, and stored phrases
+own parts. Adding, fixing, merging and undoing don't, since duplicates are allowed, and stored phrases
 stay as they are. So a trainee may still have two cards that look alike.
 
 **The spacing rule.** A wrong answer puts a card at level 0, due in ten minutes. A right answer to a
@@ -84,9 +104,14 @@ answer before a card is due changes nothing. NOTES.md has the finer rules.
   count as one mark. These parts are only tested: folding case, ignoring invisible characters, a mark
   that stands for a space, keeping two numbers apart, and whether a number includes a comma, or a minus
   sign or a point that touches a word or another mark.
-- Of the cards before an edit, a new card carries on exactly those of its kind whose answers, present
-  and earlier, are all the same as its own. So however many edits carry a history on, it ends on a card
-  with the same answer as it began with. Passing that decision to the database is only tested.
+- Of the cards before a fix, merge or split, a new card carries on exactly those of its kind whose
+  answers, present and earlier, are all the same as its own. So however many of those edits carry a history
+  on, it ends on a card with the same answer as it began with. Passing that decision to the database is
+  only tested.
+- A card that an undo brings back remembers each answer that was found for it, and no other. Finding
+  those is only tested, and so is that a history keeps to its answer through an undo.
+- A deck that loses a phrase to an undo gets back exactly those that it's recorded as having had, or all of
+  them if it had none. Recording that, and finding the decks, are only tested.
 - A history has each review that was found for it once, in time order, and no others. Finding them
   in the database is only tested.
 - The schedule that's worked out from a history follows the spacing rule. Its wait is never more than
@@ -106,6 +131,9 @@ that breaks it is rolled back.
   each answer, each edit and each write to a schedule.
 - A new card takes on the reviews of exactly the cards of its kind that its edit retired and whose
   answers it remembers, and of all that those had taken on. That never changes afterwards.
+- One that an undo brings back has instead the phrase, kind and answer of a card that the undone edit
+  retired. It takes on exactly that card's history, and the answers to each card that carried it on.
+- An edit is undone once at most.
 - A card forgets no answer that it has had. A retired card is never changed, and a review is never
   changed or deleted.
 - No token is stored for the first admin, whose only one is ADMIN_TOKEN.
@@ -115,10 +143,12 @@ schedules are checked when they're next written, and its prompts are blanked aga
 Until then one may show its answer. `PATCH /phrases/:id` with `{}` mends that.
 
 **Only tested:** that valid requests are accepted, what replies show, which cards a trainee has, which
-lessons need a revisit and because of which edits, and who may do what. The tests compare the server
-with a plain model on generated courses, race edits against answers, and crash it during a merge. One
+lessons need a revisit and because of which edits, which edits can be undone, and who may do what. The
+tests compare the server with a plain model on generated courses, check that an edit undone at once
+changes nothing, race edits and undos against answers, and crash it during a merge and an undo. One
 plays a scene with and without a trainee's answer, and finds that a classmate is sent just the same.
 test/large_school.py runs the built program with 1,000 trainees and 3,000 phrases. There the largest
 merge, of 300,000 reviews, and the largest split each take about three quarters of a second, and
-answers wait for them. Contexts are blanked as cards are listed, which adds a few milliseconds to a page,
-or about half a second if all 100 cards have the slowest wording that we could find.
+the largest undo a little over one. Answers wait for them. slow/long_histories.sh does the same with
+1,500,000 reviews among 50 trainees. Contexts are blanked as cards are listed, which adds a few
+milliseconds to a page, or about half a second if all 100 cards have the slowest wording that we could find.

@@ -1,9 +1,9 @@
 # Notes
 
 ## Open questions
-- **Should an undo forget the answer that it took away?** It doesn't, since a review may have been given
-  for that answer, or may still arrive, and rule 1 covers those. So after "take-off" is fixed to "takeoff"
-  and that's undone, a fix to "take off" starts the card afresh, though it wouldn't have before.
+- **Should undoing a split put the old phrase in a deck that only the split gave a part?** Rule 9 says no if
+  nothing was done in between. We take it to be no after other changes too, unless that deck has since been
+  given another of the parts.
 
 ## Rules that must always hold
 1. My history stays with a card whose answer is unchanged, apart from case and punctuation, from each
@@ -23,6 +23,9 @@
    was before, and the same lessons need a revisit. Only cards' ids may differ.
 10. An undo never loses a review that I gave to a card that comes back, or to one that carried it on, and
     never counts one twice or toward another answer, even if I'm answering at that moment.
+11. A split puts a part in just the decks that I named for it. It never gives a class, even for a moment,
+    a part that I kept out of all its decks.
+12. A split that names no decks puts every part in each deck that had the old phrase, and in no other.
 
 ## Other rules
 **Answers**
@@ -55,7 +58,10 @@
 - An earlier release may have carried a history to what now counts as another answer, as from "2--3" to
   "23". If the card remembers that, it starts afresh at its phrase's next edit, whatever that changes.
 - A fix keeps the ids of the phrase and its surviving cards. A merge or a split makes new ones, in
-  every deck that had an old phrase. The old phrase then shows `replaced_by`, and editing it gets 409.
+  every deck that had an old phrase, unless a part names its own decks. The old phrase then shows
+  `replaced_by`, and editing it gets 409.
+- A part's decks have no bearing on which histories it carries on, or on how the parts have to differ.
+- A split gets 404 for an unknown deck only if there's no other reason to refuse it.
 - A merge takes 2 to 10 phrases. A split makes 2 to 10, which have to differ in text or context.
 - Two missing-word cards look alike if their prompts do and their contexts do, as a trainee is shown them.
   That takes as many blanks in each, and the same answer in each stretch before, between and after those.
@@ -63,13 +69,16 @@
 - All instructors share all phrases, decks and classes.
 
 **Undoing**
-- A deck that now has any phrase in the edit's `after` gets back those of `before` that it had just before
-  the edit, or all of them if it had none. Other decks get nothing.
+- A deck that had phrases in the edit's `before` gets those back if it now has any in `after`, or if the
+  edit gave it none. So one that was given some, and has had them all taken out since, gets nothing.
+- A deck that had none gets all of `before` if it now has a phrase in `after` that the edit didn't put
+  there. Otherwise it gets nothing, and just loses any parts that a split gave it.
 - A card that comes back has its own history, and every answer given since to it or to a card that
   carried it on, even through later edits that were undone. An answer to a card that started afresh
   counts for nothing that comes back.
 - It remembers its own answers and those that the cards which carried it on were given. It doesn't
-  remember the answers of a duplicate that it was merged with.
+  remember the answers of a duplicate that it was merged with. An undo never forgets the answer that it
+  took away from a card that keeps its history.
 - A card that survived a fix keeps its id when that's undone. Any other comes back with a new id, and its
   `from_card_ids` are the card that it was and those that carried it on until the undo.
 - Wordings and prompts come back as they were stored, even if they'd now be refused or blanked otherwise.

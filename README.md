@@ -76,6 +76,10 @@ and which lessons cover it. An undo gets 409 with the code `not_undoable` if the
 is an undo, or is from an earlier release. It gets 409 with `edited_since` if a later edit that isn't
 undone took one of the phrases in `after`, so undo several edits last first.
 
+An undo doesn't forget the answer that it took away from a card that kept its history, since a review may
+have been given for that answer. So after "take-off" is fixed to "takeoff" and that's undone, a fix to
+"take off" starts the card afresh, though it wouldn't have before.
+
 **Writing answers.** Instructors should know that most marks are only punctuation, even where they carry
 meaning. "-RA" is the same answer as "RA", "M.82" as "M82", and 5' as 5". A trainee who types either is
 marked right, and an edit from one to the other keeps the history. An answer that hangs on such a mark is

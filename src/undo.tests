@@ -306,6 +306,22 @@ test "a review that an undo keeps never goes on to count toward another answer" 
   })
 }
 
+test "an undo doesn't forget the answer that it took away" {
+  kind = each(Rewording.all)
+  with_server(() => {
+    school = new_school()
+    for (was_undone, kept) in [(false, 1), (true, 0)] {
+      (ann, taught) = (school.ann.client, school.teach(meaning_of("take-off")))
+      _ = answer(ann, taught.card("meaning"), "take-off")
+      if was_undone {
+        expect school.undo_of(school.reword_by(kind, taught.id, "takeoff")).status() == 200
+      }
+
+      expect marks(ann, meaning_card(school.reword_by(:fix, taught.id, "take off"))).size == kept
+    }
+  })
+}
+
 test "a card that comes back remembers its own earlier answers, and not a duplicate's" {
   (own, duplicate, kept) = each(("a-part", "apart", 1), ("apart", "a-part", 0))
   with_server(() => {

@@ -61,7 +61,8 @@
   every deck that had an old phrase, unless a part names its own decks. The old phrase then shows
   `replaced_by`, and editing it gets 409.
 - A part's decks have no bearing on which histories it carries on, or on how the parts have to differ.
-- A split gets 404 for an unknown deck only if there's no other reason to refuse it.
+- A split's 404 for an unknown deck comes after its other refusals, apart from the 400 for a NUL character,
+  which only the database finds.
 - A merge takes 2 to 10 phrases. A split makes 2 to 10, which have to differ in text or context.
 - Two missing-word cards look alike if their prompts do and their contexts do, as a trainee is shown them.
   That takes as many blanks in each, and the same answer in each stretch before, between and after those.

@@ -24,6 +24,13 @@ pub fn find(instructor: Instructor, edit tx: Tx, id: Int) -> Deck {
   error.found(tx.find<Deck>(access.decks(instructor), id))
 }
 
+pub fn check_all_exist(instructor: Instructor, edit tx: Tx, ids: [Int]) {
+  known = Set.of(tx.all<Int>("select id from {access.decks(instructor)} where id = any({ids})"))
+  if ids.first_where(id => not known.has(id)) is some(id) {
+    fail error.not_found("there's no deck {id}")
+  }
+}
+
 fn list_decks(instructor: Instructor, paging: Paging) -> Page<Deck> {
   db.page<Deck>(access.decks(instructor), "id", paging.page())
 }

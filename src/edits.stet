@@ -1,6 +1,7 @@
 // Instructors' edits to phrases. Each is one transaction, which also settles every trainee's
 // histories and schedules.
 import error
+import format { Flat }
 import json { Json }
 import sql { Row }
 import server/db { Tx }
@@ -11,6 +12,7 @@ import ./access { Editor, Instructor }
 import ./answers
 import ./blanks { Cue }
 import ./cards { Wording }
+import ./decks
 import ./edit_log
 import ./phrases { InDeck, PhraseView }
 import ./progress
@@ -21,7 +23,7 @@ pub fn add_routes(edit router: http.Router<Text>) {
   router.change("PATCH /phrases/:id", fix)
   router.change("POST /merges", merge)
 
-  // Ten of the longest wordings take 180 KB, if each character is escaped.
+  // Ten of the longest wordings take 180 KB, if each character is escaped, and their decks 21 KB.
   router.with(
     http.Options { max_body: 262_144 },
     group => group.change("POST /phrases/:id/split", split),
@@ -83,33 +85,48 @@ fn fix(editor: Editor, edit tx: Tx, id: Int, patch: http.Patch<Wording>) -> Outc
 // The most phrases that one edit merges or makes.
 const max_phrases = 10
 
+type DeckIds = List<Int>
+  where it.size <= 100 and Set.of(it).size == it.size, "must have up to 100 ids, and none twice"
+
+// A phrase that a merge or a split makes. Only a split lets its caller name the decks.
+data NewPhrase is Json { wording: Flat<Wording>, deck_ids: DeckIds? = none }
+
 type PhraseIds = List<Int> where 2 <= it.size <= max_phrases, "must have 2 to 10 ids"
 data Merge is Json { phrase_ids: PhraseIds, into: Wording }
 
 fn merge(editor: Editor, edit tx: Tx, wanted: Merge) -> Outcome {
   error.check(Set.of(wanted.phrase_ids).size == wanted.phrase_ids.size, "a phrase is listed twice")
-  replace_phrases(editor, edit tx, :merge, wanted.phrase_ids, [wanted.into])
+  replace_phrases(editor, edit tx, :merge, wanted.phrase_ids, [
+    NewPhrase { wording: Flat(wanted.into) },
+  ])
 }
 
-type Parts = List<Wording> where 2 <= it.size <= max_phrases, "must have 2 to 10 phrases"
+type Parts = List<NewPhrase> where 2 <= it.size <= max_phrases, "must have 2 to 10 phrases"
 data Split is Json { into: Parts }
 
 fn split(editor: Editor, edit tx: Tx, id: Int, wanted: Split) -> Outcome {
   // A trainee who's shown a card has to be able to tell which part it asks about.
-  for at, part in wanted.into {
-    if wanted.into[..at].any(earlier => are_written_alike(earlier, part)) {
+  wordings = wanted.into.map(part => part.wording.value)
+  for at, part in wordings {
+    if wordings[..at].any(earlier => are_written_alike(earlier, part)) {
       fail error.bad_request("the parts have to differ in text or context", code: "parts_alike")
     }
   }
 
   _ = phrases.find_current(editor.instructor, edit tx, id)  // A 404 or a 409 comes before this 400.
-  if blanks.any_look_alike(wanted.into.filter_map(part => missing_word_cue(part))) {
+  if blanks.any_look_alike(wordings.filter_map(part => missing_word_cue(part))) {
     fail error.bad_request(
       "two parts' missing-word cards would look alike, and a context would tell them apart if it differed in more than the missing word",
       code: "parts_alike",
     )
   }
 
+  // This 404 comes after the other checks, and before anything is written.
+  decks.check_all_exist(
+    editor.instructor,
+    edit tx,
+    wanted.into.flat_map(part => part.deck_ids else []),
+  )
   replace_phrases(editor, edit tx, :split, [id], wanted.into)
 }
 
@@ -122,13 +139,14 @@ fn are_written_alike(a: Wording, b: Wording) -> Bool {
   answers.are_same(a.text, b.text) and answers.are_same(a.context else "", b.context else "")
 }
 
-// Retires the old phrases, and puts each new one in every deck that had any of them.
+// Retires the old phrases. Each new one goes in the decks that it names, or else in every deck that
+// had any of them.
 fn replace_phrases(
   editor: Editor,
   edit tx: Tx,
   kind: EditKind,
   old_ids: [Int],
-  wordings: [Wording],
+  new_phrases: [NewPhrase],
 ) -> Outcome {
   for id in old_ids { _ = phrases.find_current(editor.instructor, edit tx, id) }
   before = old_cards(editor, edit tx, old_ids)
@@ -136,12 +154,14 @@ fn replace_phrases(
   made = record(editor, edit tx, kind, old_ids)
   tx.execute("update {editor.phrases()} set retired_by = {made.id} where id = any({old_ids})")
   retire(editor, edit tx, made, before)
+  old_deck_ids = take_out_of_decks(editor, edit tx, old_ids)
 
   var new_ids = List<Int>(), histories = List<Descent>()
-  for wording in wordings {
-    id = phrases.insert(editor, edit tx, wording, made_by: made.id)
+  for new in new_phrases {
+    id = phrases.insert(editor, edit tx, new.wording.value, made_by: made.id)
     new_ids.push(id)
-    for card in phrases.cards_for(wording) {
+    put_in_decks(editor, edit tx, id, new.deck_ids else old_deck_ids)
+    for card in phrases.cards_for(new.wording.value) {
       inherited = survival.inheritance(before, card)
       descent = Descent {
         card_id: phrases.insert_card(editor, edit tx, id, card, made.id, inherited.earlier_answers),
@@ -154,7 +174,6 @@ fn replace_phrases(
   }
 
   progress.drop_schedules(editor, edit tx, before.map(card => card.id))
-  replace_in_decks(editor, edit tx, old_ids, new_ids)
   finish(editor, edit tx, made, new_ids, before, histories)
 }
 
@@ -188,11 +207,8 @@ fn inherit(editor: Editor, edit tx: Tx, descent: Descent) {
   }
 }
 
-fn replace_in_decks(editor: Editor, edit tx: Tx, old_ids: [Int], new_ids: [Int]) {
-  deck_ids = take_out_of_decks(editor, edit tx, old_ids)
-  for phrase_id in new_ids {
-    _ = tx.insert_all(editor.deck_phrases(), deck_ids.map(deck_id => InDeck { deck_id, phrase_id }))
-  }
+fn put_in_decks(editor: Editor, edit tx: Tx, phrase_id: Int, deck_ids: [Int]) {
+  _ = tx.insert_all(editor.deck_phrases(), deck_ids.map(deck_id => InDeck { deck_id, phrase_id }))
 }
 
 // Returns the decks that had any of these phrases.

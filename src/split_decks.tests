@@ -184,3 +184,61 @@ test "adding, fixing and merging don't take decks" {
     }
   })
 }
+
+// ## Undoing
+
+test "a split that's undone at once leaves every deck as it was, whichever it named" {
+  lists: List<Text?> = [none, "[]", "[1]", "[3]", "[2,3]"]
+  taxiing_decks = each(lists)
+  with_server(() => {
+    classes = two_classes()
+    (school, cards) = (classes.school, studied(classes.ann))
+    for flying_decks in lists {
+      undone = school.undo(classes.split(taxiing_decks, flying_decks).int_at("edit.id"))
+      expect decks_in(undone) == ["[1,2]"] and lessons_in(undone).is_empty()
+      expect studied(classes.ann) == cards and studied(classes.bo) == cards
+      expect school.ida.get("/phrases?deck_id=3").json_at("items") == "[]"
+    }
+  })
+}
+
+test "an undo follows what has been done to a deck since the split" {
+  // Deck 1 had "Hold" and gets Taxiing, deck 2 had it and gets nothing, and deck 3 only gets parts.
+  (flying_decks, added, removed, expected) = each(
+    ("[]", "", "/decks/1/phrases/2", "[2]"),
+    ("[]", "/decks/2/phrases/3", "", "[1,2]"),
+    ("[]", "/decks/2/phrases/3", "/decks/2/phrases/3", "[1,2]"),
+    ("[]", "/decks/3/phrases/3", "", "[1,2,3]"),
+    ("[]", "/decks/3/phrases/3", "/decks/3/phrases/2", "[1,2,3]"),
+    ("[3]", "", "/decks/3/phrases/2", "[1,2]"),
+  )
+  with_server(() => {
+    classes = two_classes()
+    ida = classes.school.ida
+    expect classes.split("[1,3]", flying_decks).status() == 200
+    if added != "" { expect ida.put(added, "").status() == 204 }
+    if removed != "" { expect ida.delete(removed).status() == 204 }
+    expect decks_in(classes.school.undo(1)) == [expected]
+  })
+}
+
+test "a lesson that was taught again without the phrase needs a revisit once that's back" {
+  with_server(() => {
+    classes = two_classes()
+    _ = classes.split("[1]", "[]")
+    expect classes.school.ida.post("/lessons/2/taught", "").status() == 200
+    expect lessons_in(classes.school.undo(1)) == [2]
+    expect studied(classes.bo) == ["Hold meaning 1", "Hold reply 1"]
+  })
+}
+
+test "a split's decks are put back after a later edit of its parts has been undone" {
+  with_server(() => {
+    classes = two_classes()
+    school = classes.school
+    _ = classes.split("[1]", "[3]")
+    expect decks_in(school.merge([2, 3], hold)) == ["[1,3]"]
+    expect decks_in(school.undo(2)) == ["[1]", "[3]"]
+    expect decks_in(school.undo(1)) == ["[1,2]"]
+  })
+}

@@ -29,8 +29,8 @@ fn undo(editor: Editor, edit tx: Tx, id: Int) -> Outcome {
     )
   }
 
-  after_ids =
-    edit_log.snapshots(editor.instructor, edit tx, [id], :after).map(each => each.phrase_id)
+  after = edit_log.snapshots(editor.instructor, edit tx, [id], :after)
+  after_ids = after.map(each => each.phrase_id)
   if last_edit_of(editor, edit tx, after_ids) is some(last) and last > id {
     fail error.conflict("edit {last} has to be undone first", code: "edited_since")
   }
@@ -40,7 +40,7 @@ fn undo(editor: Editor, edit tx: Tx, id: Int) -> Outcome {
   if undone.kind == :fix {
     phrases.reword(editor, edit tx, before[0].phrase_id, before[0].wording)
   } else {
-    restore_phrases(editor, edit tx, made, before, after_ids)
+    restore_phrases(editor, edit tx, made, before, after)
   }
 
   histories = restore_cards(editor, edit tx, made, id, taken)
@@ -66,19 +66,58 @@ fn last_edit_of(editor: Editor, edit tx: Tx, phrase_ids: [Int]) -> Int? {
 // ## Phrases
 
 // A retired phrase can't be edited, so those that come back still have their wordings.
-fn restore_phrases(editor: Editor, edit tx: Tx, made: Edit, before: [Snapshot], after_ids: [Int]) {
+fn restore_phrases(editor: Editor, edit tx: Tx, made: Edit, before: [Snapshot], after: [Snapshot]) {
   before_ids = before.map(phrase => phrase.phrase_id)
+  after_ids = after.map(phrase => phrase.phrase_id)
   tx.execute("update {editor.phrases()} set retired_by = null where id = any({before_ids})")
   tx.execute("update {editor.phrases()} set retired_by = {made.id} where id = any({after_ids})")
 
-  places = edits.take_out_of_decks(editor, edit tx, after_ids).flat_map(deck_id => {
-    returning_to(deck_id, before).map(phrase_id => InDeck { deck_id, phrase_id })
-  })
+  now = edit_log.snapshots(editor.instructor, edit tx, [made.id], :before)
+  var deck_ids = Set.of(edits.take_out_of_decks(editor, edit tx, after_ids))
+  for phrase in before { deck_ids.add_all(phrase.deck_ids) }
+  places = deck_ids.keys()
+    .filter(deck_id => gets_any_back(deck_id, before, after, now))
+    .flat_map(deck_id => {
+      returning_to(deck_id, before).map(phrase_id => InDeck { deck_id, phrase_id })
+    })
 
   _ = tx.insert_all(editor.deck_phrases(), places)
 }
 
-// Returns the phrases that come back to a deck which has lost one to the undo.
+// `after` has the phrases that the edit left, as it left them, and `now` has them as they are. A
+// split that names decks may have given none to a deck that had the old phrase, or some to one that
+// didn't.
+fn gets_any_back(deck_id: Int, before: [Snapshot], after: [Snapshot], now: [Snapshot]) -> Bool {
+  spec had_any = any phrase in before { phrase.deck_ids.has(deck_id) }
+  spec was_given_any = any phrase in after { phrase.deck_ids.has(deck_id) }
+  spec has_any = any phrase in now { phrase.deck_ids.has(deck_id) }
+
+  // A deck that's as the edit left it is neither left without phrases that it had, nor given
+  // others.
+  claim if now.size == after.size and every at in 0..now.size {
+    now[at].phrase_id == after[at].phrase_id
+      and now[at].deck_ids.has(deck_id) == after[at].deck_ids.has(deck_id)
+  } {
+    result == had_any
+  }
+
+  // If the edit kept to the old phrases' decks, all that counts is whether the deck has one to
+  // lose.
+  claim if was_given_any == had_any { result == has_any }
+
+  (given, held) = (ids_in_deck(deck_id, after), ids_in_deck(deck_id, now))
+  if ids_in_deck(deck_id, before).is_empty() {
+    held.any(id => not given.has(id))
+  } else {
+    given.is_empty() or not held.is_empty()
+  }
+}
+
+fn ids_in_deck(deck_id: Int, phrases: [Snapshot]) -> List<Int> {
+  phrases.filter(phrase => phrase.deck_ids.has(deck_id)).map(phrase => phrase.phrase_id)
+}
+
+// Returns the phrases that come back to a deck which gets any.
 fn returning_to(deck_id: Int, before: [Snapshot]) -> List<Int> {
   // The deck gets back each phrase that it had, or all of them if it had none.
   claim every phrase in before {
@@ -96,7 +135,7 @@ fn returning_to(deck_id: Int, before: [Snapshot]) -> List<Int> {
     }
   }
 
-  had = before.filter(phrase => phrase.deck_ids.has(deck_id)).map(phrase => phrase.phrase_id)
+  had = ids_in_deck(deck_id, before)
   if had.is_empty() { before.map(phrase => phrase.phrase_id) } else { had }
 }
 

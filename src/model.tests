@@ -27,10 +27,18 @@ data Answers {
 
 type Several = Int where 2 <= it <= 4
 
+// The decks that a part of a split names, if it names any.
+table Named | decks: List<Int> {
+  no_deck   | []
+  first     | [0]
+  second    | [1]
+  both      | [1, 0]
+}
+
 type Action =
   | fix(Pick, Answers)
   | merge(Pick, Several, Answers)
-  | split(Pick, Several, [Answers; 4])
+  | split(Pick, Several, [Answers; 4], [Named?; 4])
   | undo_latest  // Of the edits that can still be undone.
   | undo(how_far_back: u8)
   | study(trainee: OneOfTwo, phrase: Pick, typed: Word)
@@ -60,7 +68,13 @@ data ModelPhrase { id: Int, worded: Text, decks: Set<Int>, cards: List<ModelCard
 
 // An edit keeps a copy of the phrases that it took, whose cards go on collecting reviews and
 // lessons.
-data ModelEdit { id: Int, before: List<ModelPhrase>, after_ids: List<Int>, stands: Bool }
+data ModelEdit {
+  id: Int,
+  before: List<ModelPhrase>,
+  after_ids: List<Int> = [],
+  placed: List<(Int, Int)> = [],  // A deck, and a phrase that the edit put in it.
+  stands: Bool,
+}
 
 data ModelLesson { id: Int, class: Int, deck: Int, is_taught: Bool = false }
 
@@ -112,7 +126,7 @@ fn can_split_into(parts: [Answers]) -> Bool {
   true
 }
 
-fn wording(title: Str, answers: Answers) -> Text {
+fn wording(title: Str, answers: Answers, deck_ids: List<Int>? = none) -> Text {
   var fields = json.object()
     .put("text", answers.text_line(title, none))
     .put("context", answers.context_line(none))
@@ -126,6 +140,7 @@ fn wording(title: Str, answers: Answers) -> Text {
     fields = fields.put(kind, written)
   }
 
+  if deck_ids is some(ids) { fields = fields.put("deck_ids", ids) }
   fields.finish()
 }
 
@@ -226,10 +241,19 @@ fn Course.take_phrase(edit self, pick: Pick) -> ModelPhrase {
 }
 
 // Puts the phrases that an edit made in place of those `before`, and checks what it reported.
-fn Course.follow_edit(edit self, before: [ModelPhrase], made: [Answers], reply: Reply) {
+fn Course.follow_edit(
+  edit self,
+  before: [ModelPhrase],
+  made: [Answers],
+  reply: Reply,
+  named: [Named?] = [none],
+) {
   var after = List<ModelPhrase>()
   for at, answers in made {
     var phrase = successor(before, answers, reply.json_at("phrases.{at}"))
+    if named[at] is some(choice) { phrase.decks = Set.of(choice.decks) }
+    expect reply.json_at("phrases.{at}.deck_ids")
+      == json.encode(phrase.decks.map(deck => @deck_ids[deck]).sorted())
     for edit card in phrase.cards {
       card.causes = @causes_of(card, cards_of(before), reply.int_at("edit.id"))
     }
@@ -241,6 +265,7 @@ fn Course.follow_edit(edit self, before: [ModelPhrase], made: [Answers], reply: 
     id: reply.int_at("edit.id"),
     before,
     after_ids: after.map(phrase => phrase.id),
+    placed: after.flat_map(phrase => phrase.decks.map(deck => (deck, phrase.id))),
     stands: true,
   })
 
@@ -282,7 +307,7 @@ fn Course.send_undo(edit self, at: Int) {
   taken = @phrases.filter(phrase => undone.after_ids.has(phrase.id))
   @phrases.retain(phrase => not undone.after_ids.has(phrase.id))
   @edits[at].stands = false
-  @edits.push(ModelEdit { id: reply.int_at("edit.id"), before: [], after_ids: [], stands: false })
+  @edits.push(ModelEdit { id: reply.int_at("edit.id"), before: [], stands: false })
 
   var back = undone.before.sorted_by(phrase => phrase.id), descents = List<(Int, List<Int>)>()
   for position, edit phrase in back {
@@ -291,7 +316,10 @@ fn Course.send_undo(edit self, at: Int) {
     phrase.decks.retain(_ => false)
     for deck in 0..@deck_ids.size {
       had = undone.before.filter(old => old.decks.has(deck)).map(old => old.id)
-      if taken.any(left => left.decks.has(deck)) and (had.is_empty() or had.has(phrase.id)) {
+      held = taken.filter(left => left.decks.has(deck))
+      was_pruned = held.is_empty() and undone.placed.any(place => place.0 == deck)
+      was_added_to = held.any(left => not undone.placed.has((deck, left.id)))
+      if (had.has(phrase.id) and not was_pruned) or (had.is_empty() and was_added_to) {
         _ = phrase.decks.add(deck)
       }
     }
@@ -417,13 +445,17 @@ fn Course.act(edit self, action: Action) {
       merged = @school.merge(before.map(phrase => phrase.id), wording("Merged", answers))
       @follow_edit(before, [answers], merged)
     }
-    :split(pick, count, choices) => {
+    :split(pick, count, choices, named) => {
       parts = choices[..count]
-      wordings = List.filled_by(parts.size, at => wording("Part {at}", parts[at]))
+      wordings = List.filled_by(parts.size, at => {
+        deck_ids = named[at].map(choice => choice.decks.map(deck => @deck_ids[deck]))
+        wording("Part {at}", parts[at], deck_ids)
+      })
+
       reply = @school.split(@phrases[pick % @phrases.size].id, wordings.map(each => each[..]))
       if can_split_into(parts) {
         before = @take_phrase(pick)
-        @follow_edit([before], parts, reply)
+        @follow_edit([before], parts, reply, named)
       } else {
         expect reply.status() == 400 and reply.text_at("code") == "parts_alike"
       }
@@ -601,17 +633,33 @@ fn draw_answers(edit rng: random.Rng) -> Answers {
   }
 }
 
+// Half of the splits name no decks, and in the others most parts do.
+fn draw_named(edit rng: random.Rng) -> [Named?; 4] {
+  var named: [Named?; 4] = [none; 4]
+  if rng.chance(0.5) { return named }
+  for edit choice in named {
+    if rng.chance(0.8) { choice = rng.choice(Named.all) }
+  }
+
+  named
+}
+
 fn draw_action(edit rng: random.Rng) -> Action {
   (pick, one_of_two, several) = (rng.below(6), rng.below(2), rng.between(2, 4))
   match rng.below(16) {
     0..=1 => :fix(pick, draw_answers(edit rng))
     2..=3 => :merge(pick, several, draw_answers(edit rng))
-    4..=5 => :split(pick, several, [
-      draw_answers(edit rng),
-      draw_answers(edit rng),
-      draw_answers(edit rng),
-      draw_answers(edit rng),
-    ])
+    4..=5 => :split(
+      pick,
+      several,
+      [
+        draw_answers(edit rng),
+        draw_answers(edit rng),
+        draw_answers(edit rng),
+        draw_answers(edit rng),
+      ],
+      draw_named(edit rng),
+    )
     6..=8 => :study(one_of_two, pick, draw_word(edit rng))
     9..=10 => :answer_replaced(one_of_two, u8(rng.below(20)), draw_word(edit rng))
     11..=12 => :wait_a_day

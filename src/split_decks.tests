@@ -1,6 +1,7 @@
 // A split whose parts say which decks they go in.
 import json
 import keys
+import tasks
 import server/scenarios { Reply, TestClient }
 import ./scene { School, answer, card_in, marks, new_deck, new_school, with_server }
 
@@ -240,5 +241,45 @@ test "a split's decks are put back after a later edit of its parts has been undo
     expect decks_in(school.merge([2, 3], hold)) == ["[1,3]"]
     expect decks_in(school.undo(2)) == ["[1]", "[3]"]
     expect decks_in(school.undo(1)) == ["[1,2]"]
+  })
+}
+
+// ## At the same time
+
+test "a class is never shown a part that's kept from it, even as the split is made" {
+  with_server(() => {
+    classes = two_classes()
+    whole = studied(classes.ann)
+    (parts, _, late) = simulate(
+      only: [],
+      () => tasks.all(
+        () => classes.split("[1]", "[2]"),
+        () => for _ in 0..4 {
+          shown = studied(classes.ann)
+          expect shown == whole or shown == taxiing_cards
+        },
+        () => answer(classes.bo, 2, "No idea"),
+      ),
+    )
+    flying_reply = card_in(parts.json_at("phrases.1"), "reply")
+    expect late.int_at("schedules.size") == 1
+    expect [2, flying_reply].has(late.int_at("schedules.0.card_id"))
+    expect studied(classes.bo) == ["Flying meaning new", "Flying reply 0"]
+  })
+}
+
+test "a deck that gains a phrase as it's split gets no part that's named for other decks" {
+  with_server(() => {
+    classes = two_classes()
+    (parts, included) = simulate(
+      only: [],
+      () => tasks.all(
+        () => classes.split(none, "[2]"),
+        () => classes.school.ida.put("/decks/3/phrases/1", "").status(),
+      ),
+    )
+    expect included == 204 or included == 409
+    decks = if included == 204 { "[1,2,3]" } else { "[1,2]" }
+    expect decks_in(parts) == [decks, "[2]"] and decks_in(classes.school.undo(1)) == [decks]
   })
 }

@@ -163,6 +163,22 @@ def undo_while_trainees_answer(sent, affected):
     assert call(ADMIN, "GET", "/classes/1/revisits")["items"] == []
 
 
+# Each of ten parts names 100 decks. One is a deck that had the phrase, and the other that did gets no part.
+def split_into_most_decks():
+    whole = call(ADMIN, "GET", "/phrases/1")
+    assert whole["deck_ids"] == [1, 3]
+    spare = call(ADMIN, "POST", "/decks", {"name": "Spare"})["id"]
+    deck_ids = [1, 2, *range(4, 101), spare]
+    split = {"into": [{**longest_wording(n), "deck_ids": deck_ids[::-1]} for n in range(10)]}
+    made = timed(ADMIN, "POST", "/phrases/1/split", split)
+    assert len(deck_ids) == 100 and [part["deck_ids"] for part in made["phrases"]] == [deck_ids] * 10
+    assert [lesson["lesson_id"] for lesson in made["lessons_to_revisit"]] == deck_ids[1:-1]
+    assert len(timed(ADMIN, "GET", "/classes/1/revisits")["items"]) == 98
+    undone = timed(ADMIN, "POST", f"/edits/{made['edit']['id']}/undo")
+    assert undone["phrases"][0]["deck_ids"] == [1, 3]
+    assert call(ADMIN, "GET", "/classes/1/revisits")["items"] == []
+
+
 # A full page of the edits that have the most to show, in lines that are the slowest to read.
 def list_largest_edits():
     def wording(number):
@@ -201,6 +217,7 @@ try:
     answers_sent = dict.fromkeys(tokens, 0)
     edit_while_trainees_answer(answers_sent, tokens[::2])
     undo_while_trainees_answer(answers_sent, tokens[::2])
+    split_into_most_decks()
     list_largest_edits()
     list_slowest_contexts()
 finally:

@@ -8,8 +8,9 @@ every trainee's next review, and says which lessons have to be taught again. An 
 ## Running it
 `stet build` writes tmp/main. It needs Postgres 14 or later, and creates its own tables. HOST and
 PORT default to 127.0.0.1 and 8080. Several copies can share one database. Stop any copies of an earlier
-release before starting this one, since the database then refuses some of their writes, and they won't
-start on it again.
+release before starting this one, and don't go back to them. The last would put phrases in the wrong
+decks if it undid a split that names decks. The database refuses some writes from those before it, and
+they won't start on it again.
 
     export ADMIN_TOKEN=$(openssl rand -hex 16)
     DATABASE_URL=postgres://… tmp/main &    # or, on a development database: kit/bin/with-database tmp/main &
@@ -47,7 +48,7 @@ done once, apart from issuing a token.
 | | `POST /phrases`, `GET /phrases/:id`, `GET /phrases` | Takes a wording. The list takes `?search=` and `?deck_id=` |
 | | `PATCH /phrases/:id` | **Fixes** the fields that are sent. A null clears an optional one |
 | | `POST /merges` | **Merges** `{phrase_ids, into: wording}` |
-| | `POST /phrases/:id/split` | **Splits** `{into: [wording, …]}` |
+| | `POST /phrases/:id/split` | **Splits** `{into: [wording, …]}`. Each part may also have `deck_ids` |
 | | `GET /edits/:id`, `GET /edits` | What an edit changed. The list is newest first, and takes `?phrase_id=` |
 | | `POST /edits/:id/undo` | **Undoes** a fix, merge or split |
 | | `POST /decks`, `GET /decks` | `{name}` |
@@ -64,6 +65,14 @@ done once, apart from issuing a token.
 
 Each of the four edits replies with the resulting `phrases`, the `histories` that each card carries
 on, the `ended_card_ids` whose histories stop there, and the `lessons_to_revisit`.
+
+**Choosing a part's decks.** A part of a split that has `deck_ids`, as in `{"text": "Hold", "context":
+"Flying", "meaning": "Circle", "deck_ids": [2]}`, goes in exactly those decks, even if they didn't have the
+old phrase. With `[]` it's in none. Without `deck_ids`, or with a null, it goes in every deck that had the
+old phrase. A deck that's given no part just loses that. A part carries on the same histories wherever it
+goes, so they're there if it's added to a deck later. A list with more than 100 ids, or with one twice,
+gets 400, and an unknown deck gets 404. Adding, fixing and merging don't take `deck_ids`. Undoing the split
+gives the old phrase back to a deck that got no part, and not to one that only the split gave a part.
 
 **Seeing and undoing edits.** An edit shows the phrases that it took in `before`, and those that it left
 in `after`, each with its id and its wording at the time. Once it's undone it has `undone_by`, and its
@@ -93,8 +102,8 @@ give the answer away like that.
 **Cards that look alike.** A split gets 400 with the code `parts_alike` if two parts have the same text
 and context, or if their missing-word cards would look alike, as two that ask "Turn ____" do. A context
 tells them apart, unless it too is alike once it's blanked. Only a split checks this, and only among its
-own parts. Adding, fixing, merging and undoing don't, since duplicates are allowed, and stored phrases
-stay as they are. So a trainee may still have two cards that look alike.
+own parts, whichever decks they go in. Adding, fixing, merging and undoing don't, since duplicates are
+allowed, and stored phrases stay as they are. So a trainee may still have two cards that look alike.
 
 **The spacing rule.** A wrong answer puts a card at level 0, due in ten minutes. A right answer to a
 new or due card takes it up a level, and levels 1 to 7 wait 1, 2, 4, 8, 16, 32 and 64 days. A right
@@ -114,8 +123,10 @@ answer before a card is due changes nothing. NOTES.md has the finer rules.
   only tested.
 - A card that an undo brings back remembers each answer that was found for it, and no other. Finding
   those is only tested, and so is that a history keeps to its answer through an undo.
-- A deck that loses a phrase to an undo gets back exactly those that it's recorded as having had, or all of
-  them if it had none. Recording that, and finding the decks, are only tested.
+- A deck that gets phrases back from an undo gets exactly those that it's recorded as having had, or all of
+  them if it had none. One that's as the edit left it gets some just if it had some. One that had a phrase of
+  the edit's both before and after it, or neither, gets some just if it loses one to the undo. Whether any
+  other deck gets some is only tested, and so are recording what the decks had, and finding them.
 - A history has each review that was found for it once, in time order, and no others. Finding them
   in the database is only tested.
 - The schedule that's worked out from a history follows the spacing rule. Its wait is never more than
@@ -146,11 +157,12 @@ The first release kept no record of an answer that a fix overwrote, so those are
 schedules are checked when they're next written, and its prompts are blanked again at their next edit.
 Until then one may show its answer. `PATCH /phrases/:id` with `{}` mends that.
 
-**Only tested:** that valid requests are accepted, what replies show, which cards a trainee has, which
-lessons need a revisit and because of which edits, which edits can be undone, and who may do what. The
-tests compare the server with a plain model on generated courses, check that an edit undone at once
-changes nothing, race edits and undos against answers, and crash it during a merge and an undo. One
-plays a scene with and without a trainee's answer, and finds that a classmate is sent just the same.
+**Only tested:** that valid requests are accepted, what replies show, which decks a merge or a split puts
+its phrases in, which cards a trainee has, which lessons need a revisit and because of which edits, which
+edits can be undone, and who may do what. The tests compare the server with a plain model on generated
+courses, check that an edit undone at once changes nothing, race edits and undos against answers, list a
+trainee's cards during a split, and crash the server during a merge and an undo. One plays a scene with
+and without a trainee's answer, and finds that a classmate is sent just the same.
 test/large_school.py runs the built program with 1,000 trainees and 3,000 phrases. There the largest
 merge, of 300,000 reviews, and the largest split each take about three quarters of a second, and
 the largest undo a little over one. Answers wait for them. slow/long_histories.sh does the same with

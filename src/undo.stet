@@ -101,8 +101,7 @@ fn gets_any_back(deck_id: Int, before: [Snapshot], after: [Snapshot], now: [Snap
     result == had_any
   }
 
-  // If the edit kept to the old phrases' decks, all that counts is whether the deck has one to
-  // lose.
+  // If the edit kept to the old phrases' decks, a deck gets some back just if it loses one.
   claim if was_given_any == had_any { result == has_any }
 
   (given, held) = (ids_in_deck(deck_id, after), ids_in_deck(deck_id, now))

@@ -110,34 +110,33 @@ new or due card takes it up a level, and levels 1 to 7 wait 1, 2, 4, 8, 16, 32 a
 answer before a card is due changes nothing. NOTES.md has the finer rules.
 
 ## How sure it is
-**Proved,** of the functions that make each decision, for the calls that return:
-- Two answers are the same if they differ only in case, or in punctuation that's neither part of a number
-  nor between two. They never are if they differ in a letter, a digit, a symbol or a number's marks, or
-  if neither has punctuation and their words are divided differently. The forms of a dash or of a quote
-  count as one mark. These parts are only tested: folding case, ignoring invisible characters, a mark
-  that stands for a space, keeping two numbers apart, and whether a number includes a comma, or a minus
-  sign or a point that touches a word or another mark.
-- Of the cards before a fix, merge or split, a new card carries on exactly those of its kind whose
-  answers, present and earlier, are all the same as its own. So however many of those edits carry a history
-  on, it ends on a card with the same answer as it began with. Passing that decision to the database is
-  only tested.
-- A card that an undo brings back remembers each answer that was found for it, and no other. Finding
-  those is only tested, and so is that a history keeps to its answer through an undo.
-- A deck that gets phrases back from an undo gets exactly those that it's recorded as having had, or all of
-  them if it had none. One that's as the edit left it gets some just if it had some. One that had a phrase of
-  the edit's both before and after it, or neither, gets some just if it loses one to the undo. Whether any
-  other deck gets some is only tested, and so are recording what the decks had, and finding them.
-- A history has each review that was found for it once, in time order, and no others. Finding them
-  in the database is only tested.
-- The schedule that's worked out from a history follows the spacing rule. Its wait is never more than
-  a day longer than the time from the trainee's last mistake, or first review, to their latest review.
-- No single word that blanking leaves showing is the missing word, and other kinds of card have their
-  context as it's written. These parts are only tested: that a missing-word card's prompt and context
-  are blanked, cutting them into words, blanking a use of several, such as "take-off", and leaving the
-  rest alone.
-- The check of a split compares every two missing-word cards that it's given, and never passes two that
-  show just the same prompt and context. Giving it the right cards, and how it compares two that aren't
-  identical, are only tested.
+**Proved.** The proofs cover the functions that make each decision, whenever those return. Giving them the
+right cards, reviews and decks, and storing or showing what they decide, aren't proved for any rule here.
+- **Answers.** Two answers are the same if they differ only in case, or in punctuation that's neither in a
+  number nor between two. They're never the same if they differ in a letter, a digit, a symbol or a mark in
+  a number, counting all dashes as one mark, and curled quotes as straight ones. With no punctuation, their
+  words have to be divided alike too. These parts are only tested:
+  - Folding case, ignoring invisible characters, and letting a mark stand for a space.
+  - Telling symbols from punctuation, apart from the usual marks and % & # @ + < = > °.
+  - Where one number ends and the next begins. That covers commas, several marks in a row, and a minus sign
+    or a point that touches a word or another mark.
+- **Keeping a history.** After a fix, merge or split, a card carries on an old card's history just if they're
+  of one kind, and every answer that the old card remembers is the same as the new one. So no series of those
+  edits takes a history to another answer. That this holds through an undo is only tested. What's proved
+  there is that a card which comes back remembers just the answers that were looked up for it.
+- **Merged histories.** A history has each of its reviews once, in time order, and no others.
+- **Schedules.** A schedule follows the spacing rule. The wait after a trainee's latest review is at most a
+  day longer than the time from their last mistake, or their first review, to that one.
+- **Decks after an undo.** A deck that's as a merge or a split left it gets back just the phrases that it had.
+  One that has changed since gets nothing unless the undo takes a phrase from it. Then it gets those that it
+  had, or all of the old phrases if it had none. If a split's `deck_ids` added the deck or left it out, and
+  it has changed since, whether it gets any is only tested.
+- **Blanks.** Once a text is cut into words, blanking leaves no single word showing that is the missing word.
+  Other kinds of card keep their context as it's written. That a missing-word card never shows its answer is
+  only tested, since it also depends on where the text is cut, on words of several pieces such as "take-off",
+  and on blanking both the prompt and the context. So is that the other words are left showing.
+- **Cards that look alike.** A split's check never passes two missing-word cards that show exactly the same
+  prompt and context. How it judges two that differ at all, if only in case or punctuation, is only tested.
 
 **Checked by the database** at run time, whichever route writes. None of this is proved, and a write
 that breaks it is rolled back.

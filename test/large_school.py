@@ -1,50 +1,14 @@
 #!/usr/bin/env python3
 """Runs the built server on a large school, and makes and undoes the largest edits while trainees answer."""
 import contextlib
-import http.client
-import json
 import os
-import subprocess
 import threading
 import time
 
+from harness import ADMIN, call, running_server, sql, timed
+
 TRAINEES, REVIEWS_EACH = int(os.environ.get("TRAINEES", 1000)), int(os.environ.get("REVIEWS_EACH", 10))
 PHRASES, ANSWERING = 3000, 8
-ADMIN = "a token that only this test uses"
-
-
-def call(token, method, path, body=None):
-    connection = http.client.HTTPConnection("127.0.0.1", int(os.environ["PORT"]), timeout=60)
-    headers = {"authorization": f"Bearer {token}", "content-type": "application/json"}
-    try:
-        connection.request(method, path, body and json.dumps(body), headers)
-        reply = connection.getresponse()
-        text = reply.read()
-    finally:
-        connection.close()
-    assert reply.status < 300, (method, path, reply.status, text)
-    return json.loads(text) if text else None
-
-
-def timed(token, method, path, body=None):
-    start = time.monotonic()
-    reply = call(token, method, path, body)
-    print(f"{time.monotonic() - start:6.2f} s  {method} {path}", flush=True)
-    return reply
-
-
-def sql(statements):
-    command = ["psql", "-qAt", "-v", "ON_ERROR_STOP=1", os.environ["DATABASE_URL"], "-c", statements]
-    return subprocess.run(command, check=True, stdout=subprocess.PIPE, text=True).stdout.strip()
-
-
-def wait_until_up():
-    for _ in range(300):
-        try:
-            return call(ADMIN, "GET", "/decks")
-        except ConnectionError:
-            time.sleep(0.1)
-    raise TimeoutError("the server didn't start")
 
 
 # One class, with a lesson for every 30 phrases and one for all of them. The first ten phrases are
@@ -209,9 +173,7 @@ def list_slowest_contexts():
     assert [card["context"] for card in timed(token, "GET", "/cards")["items"]] == ["b " * 149 + "____."] * 100
 
 
-server = subprocess.Popen([os.environ["PROGRAM"]], env={**os.environ, "ADMIN_TOKEN": ADMIN})
-try:
-    wait_until_up()
+with running_server():
     fill()
     tokens = [call(ADMIN, "POST", f"/accounts/{2 + n}/token")["token"] for n in range(ANSWERING)]
     answers_sent = dict.fromkeys(tokens, 0)
@@ -220,6 +182,3 @@ try:
     split_into_most_decks()
     list_largest_edits()
     list_slowest_contexts()
-finally:
-    server.terminate()
-    server.wait()

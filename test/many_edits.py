@@ -1,0 +1,88 @@
+#!/usr/bin/env python3
+"""Lists a class's revisits after thousands of edits, on a database that gets no upkeep."""
+import contextlib
+import time
+
+from harness import ADMIN, call, running_server, sql
+
+
+# Runs the server on an empty database, where Postgres has no statistics and gathers none.
+@contextlib.contextmanager
+def fresh_server():
+    sql("set client_min_messages = warning; drop schema public cascade; create schema public")
+    with running_server():
+        tables = sql("select tablename from pg_tables where schemaname = 'public'").split()
+        sql("".join(f"alter table {name} set (autovacuum_enabled = false);" for name in tables))
+        yield
+
+
+# So many phrases and fixes would take minutes as requests, each with the database's checks.
+def sql_without_checks(statements):
+    def triggers(switch):
+        return "".join(f"alter table {name} {switch} trigger user;" for name in ["card", "card_source", "edit"])
+
+    sql(f"{triggers('disable')} {statements}; {triggers('enable')}")
+
+
+OWN_SOURCES = "insert into card_source select id, id from card on conflict do nothing"
+
+
+# Each has three cards. Returns a condition on their ids.
+def add_phrases(count):
+    first = int(sql("select count(*) + 1 from phrase"))
+    sql_without_checks(f"""
+        insert into phrase (text, meaning, missing_word, reply)
+          select 'Hold ' || n, 'Stop', 'Hold', 'Holding' from generate_series(1, {count}) n;
+        insert into card (phrase_id, kind, prompt, answer)
+          select id, kind, text, answer from phrase, lateral (
+            values ('meaning', meaning), ('missing_word', missing_word), ('reply', reply)) c (kind, answer)
+          where id >= {first} order by id, kind;
+        {OWN_SOURCES}""")
+    return f"between {first} and {first + count - 1}"
+
+
+# Makes one edit for each phrase, and returns their ids.
+def fix_meanings(phrases, meaning):
+    before = int(sql("select count(*) from edit"))
+    edit_id = f"{before + 1} + phrase_id - (select min(id) from phrase where id {phrases})"
+    sql_without_checks(f"""
+        insert into edit (kind, instructor_id, made_at) select 'fix', 1, now() from phrase where id {phrases};
+        update phrase set meaning = '{meaning}' where id {phrases};
+        update card set retired_by = {edit_id} where phrase_id {phrases} and kind = 'meaning' and retired_by is null;
+        insert into card (phrase_id, kind, prompt, answer, made_by)
+          select phrase_id, kind, prompt, '{meaning}', retired_by from card where retired_by > {before} order by id;
+        {OWN_SOURCES}""")
+    return list(range(before + 1, int(sql("select count(*) from edit")) + 1))
+
+
+# A new class is taught one deck in each of its lessons. Returns the class and the lessons.
+def teach(phrases, lesson_count):
+    deck, class_id = (call(ADMIN, "POST", path, {"name": "Many"})["id"] for path in ["/decks", "/classes"])
+    sql(f"insert into deck_phrase select {deck}, id from phrase where id {phrases}")
+    lesson = {"title": "Lesson", "deck_id": deck}
+    lessons = [call(ADMIN, "POST", f"/classes/{class_id}/lessons", lesson)["id"] for _ in range(lesson_count)]
+    for lesson_id in lessons:
+        call(ADMIN, "POST", f"/lessons/{lesson_id}/taught")
+    return class_id, lessons
+
+
+# Returns each lesson, its count of untaught cards and its edits.
+def revisits(class_id):
+    start = time.monotonic()
+    listed = call(ADMIN, "GET", f"/classes/{class_id}/revisits")["items"]
+    seconds = time.monotonic() - start
+    print(f"{seconds:6.2f} s  {len(listed)} revisits", flush=True)
+    assert seconds < 10
+    return [(item["id"], item["untaught_cards"], [edit["id"] for edit in item["edits"]]) for item in listed]
+
+
+@fresh_server()
+def fix_a_large_deck_twice():
+    phrases = add_phrases(3000)
+    class_id, lessons = teach(phrases, 20)
+    assert revisits(class_id) == []
+    edits = fix_meanings(phrases, "Wait") + fix_meanings(phrases, "Stay")
+    assert len(edits) == 6000 and revisits(class_id) == [(lesson, 3000, edits) for lesson in lessons]
+
+
+fix_a_large_deck_twice()

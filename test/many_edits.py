@@ -85,4 +85,56 @@ def fix_a_large_deck_twice():
     assert len(edits) == 6000 and revisits(class_id) == [(lesson, 3000, edits) for lesson in lessons]
 
 
+# Unlike a time, this is the same on any machine. A connection reports its counts as it ends.
+def rows_read_so_far():
+    sql("""
+        select pg_terminate_backend(pid, 10000) from pg_stat_activity
+        where datname = current_database() and usename = current_user and pid <> pg_backend_pid()""")
+    return int(sql("""
+        select (select sum(seq_tup_read) from pg_stat_user_tables)
+          + (select sum(idx_tup_read) from pg_stat_user_indexes)"""))
+
+
+def rows_read_by(path):
+    before = rows_read_so_far()
+    call(ADMIN, "GET", path)
+    return rows_read_so_far() - before
+
+
+# Postgres plans by its statistics, which may be missing, out of date or right.
+@fresh_server()
+def read_only_what_the_class_had(analyzed):
+    if analyzed == "while tiny":
+        first = add_phrases(1)
+        class_id, lessons = teach(first, 1)
+        fix_meanings(first, "Wait")
+        sql("set client_min_messages = error; analyze")
+        for _ in range(50):  # Each connection may now keep the plans that suit tiny tables.
+            assert len(call(ADMIN, "GET", f"/classes/{class_id}/revisits")["items"]) == 1
+
+    def measure():
+        if analyzed == "each time":
+            sql("set client_min_messages = error; analyze")
+        assert revisits(class_id) == [(lesson, 500, edits) for lesson in lessons]
+        return rows_read_by(f"/classes/{class_id}/revisits"), rows_read_by(f"/lessons/{lessons[0]}/untaught-cards")
+
+    phrases = add_phrases(500)
+    class_id, lessons = teach(phrases, 40)
+    edits = fix_meanings(phrases, "Wait")
+    alone = measure()
+    fix_meanings(add_phrases(5000), "Wait")
+    others = add_phrases(500)
+    teach(others, 5)
+    fix_meanings(others, "Wait")
+    among_others = measure()
+    print(f"analyzed {analyzed}: {alone} rows, and then {among_others}", flush=True)
+
+    # Each lesson has 1,500 cards and 500 edits. It takes a few rows to look at one.
+    for lesson_count, before, after in zip([40, 1], alone, among_others):
+        assert 0 < before <= lesson_count * 2000 * 10
+        assert after <= before * 1.1
+
+
+for when in ["never", "while tiny", "each time"]:
+    read_only_what_the_class_had(when)
 fix_a_large_deck_twice()

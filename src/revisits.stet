@@ -34,39 +34,64 @@ pub fn record_teaching(editor: Editor, edit tx: Tx, lesson: Lesson) {
 
 data LessonCard is Row { lesson_id: Int, card_id: Int }
 
-// The cards that were taught in each lesson, or that have the reviews of one that was.
+// ## Finding what a lesson lacks
+// Postgres plans a join by its statistics, which may be missing or out of date, and can then read a
+// whole table for each card. It doesn't merge a subquery that ends in `offset 0` into a join, so
+// each of those below is one lookup in an index.
+
+// Until the transaction ends, that's so even if a table was tiny when Postgres last looked at it.
+fn keep_to_indexes(edit tx: Tx) {
+  _ = tx.one<Text>("""
+    select set_config('enable_seqscan', 'off', true) || set_config('jit', 'off', true)
+      || set_config('plan_cache_mode', 'force_custom_plan', true)
+    """)
+}
+
+// The cards that were taught in each lesson, or that have the reviews of one that was. This is for
+// asking about one lesson and one card.
 fn covered(instructor: Instructor) -> Rows<LessonCard> {
   """
-    select taught_card.lesson_id, card_source.card_id from {access.card_sources(instructor)}
-    join {access.taught_cards(instructor)} on taught_card.card_id = card_source.source_id
+    select lesson.id as lesson_id, card_source.card_id
+    from {access.lessons(instructor)}, {access.card_sources(instructor)}
+    where exists (
+      select 1 from {access.taught_cards(instructor)}
+      where taught_card.lesson_id = lesson.id and taught_card.card_id = card_source.source_id
+      offset 0)
     """
 }
 
-// The current cards of taught lessons that those didn't cover.
+// The current cards of taught lessons that those didn't cover. This starts from the lesson.
 fn untaught(instructor: Instructor) -> Rows<LessonCard> {
   """
-    select lesson.id as lesson_id, card.id as card_id from {access.lessons(instructor)}
-    join {access.deck_phrases(instructor)} on deck_phrase.deck_id = lesson.deck_id
-    join {access.cards(instructor)} on card.phrase_id = deck_phrase.phrase_id
-    where lesson.taught_at is not null and card.retired_by is null and not exists (
+    select lesson.id as lesson_id, card.id as card_id from {access.lessons(instructor)},
+      lateral (
+        select deck_phrase.phrase_id from {access.deck_phrases(instructor)}
+        where deck_phrase.deck_id = lesson.deck_id offset 0) deck_phrase,
+      lateral (
+        select card.id from {access.cards(instructor)}
+        where card.phrase_id = deck_phrase.phrase_id and card.retired_by is null offset 0) card
+    where lesson.taught_at is not null and not exists (
       select 1 from {covered(instructor)} covered
-      where covered.card_id = card.id and covered.lesson_id = lesson.id)
+      where covered.card_id = card.id and covered.lesson_id = lesson.id offset 0)
     """
 }
 
 pub data LessonInClass is Json, Row { class_id: Int, lesson_id: Int }
 
-// Returns the lessons, of any class, that have to be revisited for one of these cards.
+// Returns the lessons, of any class, that have to be revisited for one of these current cards.
 pub fn lessons_missing(
   instructor: Instructor,
   edit tx: Tx,
   card_ids: [Int],
 ) -> List<LessonInClass> {
-  missing = untaught(instructor).where("card_id = any({card_ids})")
   tx.all<LessonInClass>("""
-    select class_id, id as lesson_id from {access.lessons(instructor)}
-    where id in (select missing.lesson_id from {missing} missing)
-    order by class_id, id
+    select distinct lesson.class_id, lesson.id as lesson_id from {access.cards(instructor)}
+    join {access.deck_phrases(instructor)} on deck_phrase.phrase_id = card.phrase_id
+    join {access.lessons(instructor)} on lesson.deck_id = deck_phrase.deck_id
+    where card.id = any({card_ids}) and lesson.taught_at is not null and not exists (
+      select 1 from {covered(instructor)} covered
+      where covered.card_id = card.id and covered.lesson_id = lesson.id offset 0)
+    order by lesson.class_id, lesson.id
     """)
 }
 
@@ -74,10 +99,11 @@ pub fn lessons_missing(
 data Revisit is Json { lesson: Flat<Lesson>, untaught_cards: Int, edits: List<Edit> }
 
 fn list_revisits(instructor: Instructor, edit tx: Tx, id: Int, paging: Paging) -> Page<Revisit> {
+  keep_to_indexes(edit tx)
   class = classes.find(instructor, edit tx, id)
   rows = access.lessons(instructor).where("""
-    class_id = {class.id}
-      and exists (select 1 from {untaught(instructor)} missing where missing.lesson_id = lesson.id)
+    class_id = {class.id} and exists (
+      select 1 from {untaught(instructor)} missing where missing.lesson_id = lesson.id offset 0)
     """)
   page = tx.page<Lesson>(rows, "id", paging.page())
   Page { items: page.items.map(lesson => explain(instructor, edit tx, lesson)), next: page.next }
@@ -96,15 +122,17 @@ fn explain(instructor: Instructor, edit tx: Tx, lesson: Lesson) -> Revisit {
       where card.id = any({card_ids})
       union
       select card.kind, card.made_by, card.restores from lacked
-      join {access.cards(instructor)} on card.kind = lacked.kind
-        and (card.retired_by = lacked.made_by or card.id = lacked.restores)
+      join lateral (
+        select card.id, card.kind, card.made_by, card.restores from {access.cards(instructor)}
+        where card.retired_by = lacked.made_by or card.id = lacked.restores offset 0
+      ) card on card.kind = lacked.kind
       join {access.lessons(instructor)} on lesson.id = {lesson.id}
       where card.made_by > lesson.last_edit_id and not exists (
         select 1 from {covered(instructor)} covered
-        where covered.card_id = card.id and covered.lesson_id = lesson.id))
+        where covered.card_id = card.id and covered.lesson_id = lesson.id offset 0))
     select * from {access.edits(instructor)}
     where id > (select last_edit_id from {access.lessons(instructor)} where lesson.id = {lesson.id})
-      and id in (select lacked.made_by from lacked)
+      and id = any(array(select lacked.made_by from lacked))
     order by id
     """)
   Revisit { lesson: Flat(lesson), untaught_cards: card_ids.size, edits: causes }
@@ -116,8 +144,10 @@ fn list_untaught_cards(
   id: Int,
   paging: Paging,
 ) -> Page<StoredCard> {
+  keep_to_indexes(edit tx)
   lesson = error.found(tx.find<Lesson>(access.lessons(instructor), id))
   missing = untaught(instructor).where("lesson_id = {lesson.id}")
-  rows = access.cards(instructor).where("id in (select missing.card_id from {missing} missing)")
+  rows =
+    access.cards(instructor).where("id = any(array(select missing.card_id from {missing} missing))")
   tx.page<StoredCard>(rows, "id", paging.page())
 }

@@ -1,3 +1,4 @@
+import json
 import keys
 import tasks
 import server/scenarios { day, move_clock }
@@ -171,5 +172,34 @@ test "a card takes 100 answers a day" {
     expect answer(ann, card, "x").status() == 429
     move_clock(day)
     expect answer(ann, card, "x").status() == 201
+  })
+}
+
+// With `meaning` taught, a trainee answers `other`, and the meaning is then fixed to that. Returns
+// whether she was right, which has to be whether her history is kept.
+fn is_same_meaning(school: scene.School, meaning: Str, other: Str) -> Bool {
+  taught = school.teach(json.object().put("text", "Say it").put("meaning", meaning).finish())
+  marked = answer(school.ann.client, taught.card("meaning"), other)
+  is_right = marked.json_at("review.is_correct") == "true"
+  fixed = school.ida.patch("/phrases/{taught.id}", json.object().put("meaning", other).finish())
+  history = scene.marks(school.ann.client, fixed.int_at("phrases.0.cards.0.id"))
+  expect history.size == if is_right { 1 } else { 0 }
+  is_right
+}
+
+test "a pasted minus sign or apostrophe is answered with the key for it" {
+  with_server(() => {
+    school = new_school()
+    for (meaning, other, is_same) in [
+      ("ISA\u{2212}10", "ISA-10", true),
+      ("ISA\u{2212}10", "ISA 10", true),
+      ("ISA\u{2212}10", "ISA+10", false),
+      ("Temperature \u{2212}5", "Temperature -5", true),
+      ("Temperature \u{2212}5", "Temperature 5", false),
+      ("pilot\u{2bc}s", "pilot's", true),
+      ("pilot\u{2bc}s", "pilots", true),
+    ] {
+      expect is_same_meaning(school, meaning, other) == is_same
+    }
   })
 }

@@ -68,7 +68,7 @@ test "whatever parts two digits, they're never one number, unless that's how it'
 }
 
 test "marks in a number match just if they're typed with the same key" {
-  by_key = ["-‐‑‒–—−", "'‘’′`´", "\"“”\u{2033}", ".", ",", ":", "/"]
+  by_key = ["-‐‑‒–—−", "'‘’′`´\u{2bc}", "\"“”\u{2033}", ".", ",", ":", "/"]
   marks = by_key.flat_map(forms => forms.char_list())
   for a in marks {
     for b in marks {
@@ -79,6 +79,29 @@ test "marks in a number match just if they're typed with the same key" {
 
   for minus in by_key[0].chars {
     expect are_same("at {minus}5", "at -5") and not are_same("at {minus}5", "at 5")
+  }
+}
+
+test "each form of a hyphen or an apostrophe is read as the typed one, whatever is beside it" {
+  (key, forms) = each(('-', "‐‑‒–—\u{2212}"), ('\'', "‘’′`´\u{2bc}"))
+  sides = ["", "a", "5", ".5", "½", " ", "(", "+", "a ", " 5"]
+  for form in forms.chars {
+    for before in sides {
+      for after in sides {
+        (pasted, typed) = ("{before}{form}{after}", "{before}{key}{after}")
+        for gap in ["", " ", "-", " -", "'", "+"] {
+          other = "{before}{gap}{after}"
+          expect are_same(pasted, other) == are_same(typed, other)
+        }
+      }
+    }
+  }
+}
+
+test "a minus sign is a hyphen even beside another" {
+  (before, after) = (each("", "a", "2", " "), each("", "a", "5", ".5", "½"))
+  for marks in ["-\u{2212}", "\u{2212}-", "\u{2212}\u{2212}"] {
+    expect are_same("{before}{marks}{after}", "{before}--{after}")
   }
 }
 

@@ -112,6 +112,16 @@ test "no invisible character keeps a use from being blanked, wherever it comes" 
   }
 }
 
+test "a pasted hyphen or apostrophe is blanked like the typed one, and otherwise left as it is" {
+  (key, form) = each(("-", "\u{2212}"), ("'", "\u{2bc}"))
+  text = "The pilot's go-round, pilots-in-command at ISA-10, -5 or 'go' 2-3 5'30"
+  for word in ["pilot", "pilot's", "go", "go-round", "ISA", "ISA-10", "10", "-5", "2-3"] {
+    shown = blank_any_uses(text, word)
+    expect shown != text and blank_any_uses(text, word.replace(key, form)) == shown
+    expect blank_any_uses(text.replace(key, form), word) == shown.replace(key, form)
+  }
+}
+
 test "any word that's accepted is blanked" (text: Text) {
   expect pieces_of(text).join("") == text
   for word in unicode.words(text) {

@@ -34,6 +34,8 @@
 - Other marks are punctuation, even if they carry meaning. A dash between a mark and a digit is a minus
   sign, so "(ILS)-27" isn't "ILS-27".
 - Where they count, all dashes are the same as a minus sign, and curled quotes and primes as straight ones.
+- The minus sign U+2212 is a hyphen, and U+02BC an apostrophe, wherever they come. A stored answer that has
+  nothing else is the same as an empty one, and its phrase's next edit has to replace it.
 - Invisible characters, such as soft hyphens, are ignored. An expected answer needs more than those.
 - Punctuation can stand for a space or for nothing, so "take-off" is both "take off" and "takeoff".
   Those two differ from each other, as "a part" and "apart" do.

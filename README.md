@@ -93,6 +93,7 @@ have been given for that answer. So after "take-off" is fixed to "takeoff" and t
 meaning. "-RA" is the same answer as "RA", "M.82" as "M82", and 5' as 5". A trainee who types either is
 marked right, and an edit from one to the other keeps the history. An answer that hangs on such a mark is
 best put in words, such as "light rain". A mark inside a number does count, so 118.5 isn't 1185.
+A minus sign straight after a letter doesn't count, even a typeset one, so "ISA−10" is the same as "ISA 10".
 
 **Writing contexts.** A missing-word card's context is blanked by the same rule as its text, and no more
 widely. So the missing word "hold" still shows in "holds", and beside a symbol, as in "<hold>" or

@@ -54,7 +54,16 @@ pub fn is_between_words(chars: [Char], at: Int) -> Bool {
 // "take-off" is both "takeoff" and "take off", but "a part" isn't "apart".
 fn can_swap(a: Gap, b: Gap) -> Bool { a == b or a == :punctuation or b == :punctuation }
 
-pub fn folded(text: Str) -> List<Char> { unicode.name_key(visible(text)).char_list() }
+pub fn folded(text: Str) -> List<Char> { with_plain_marks(unicode.name_key(visible(text))) }
+
+// Unicode calls the minus sign a symbol, and one apostrophe a letter. Both are typed as marks.
+pub fn with_plain_marks(text: Str) -> List<Char> {
+  text.char_list().map(char => match char {
+    '\u{2212}' => '-'
+    '\u{2bc}' => '\''
+    else => char
+  })
+}
 
 // Pasted text may have soft hyphens and zero-width spaces, which a trainee can't see or type.
 pub fn visible(text: Str) -> Text {
@@ -124,12 +133,11 @@ fn as_typed(char: Char) -> Char {
   claim result == char or (result is '-' | '\'' | '"' and not is_letter_or_digit(char))
 
   // The claims above see marks through this, so it mustn't hide a symbol or a point from them.
-  claim result == char or char == '−' or is_punctuation(char)
+  claim result == char or is_punctuation(char)
   claim if char is '.' | ',' | ':' | '/' { result == char }
 
   if is_dash(char) { return '-' }
   match char {
-    '−' => '-'
     '‘' | '’' | '′' | '`' | '´' => '\''
     '“' | '”' | '\u{2033}' => '"'
     else => char

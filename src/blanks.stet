@@ -15,7 +15,7 @@ pub fn blank_out(text: Str, missing_word: Str) -> Text {
 
 // A text that has no use of the word is returned exactly as it's written.
 pub fn blank_any_uses(text: Str, missing_word: Str) -> Text {
-  // The first release accepted a word that can't be seen, which is the same answer as any space.
+  // Earlier releases accepted a few words, such as "−", that are the same answer as any space.
   if answers.length(missing_word) == 0 { return text }
   pieces = pieces_of(tidied(text))
   shown = hide_uses(pieces, missing_word)
@@ -68,9 +68,9 @@ fn between_blanks(shown: Str) -> List<Text> {
 
 // Cuts a text into its words and what lies between them. "take-off" is three pieces.
 fn pieces_of(text: Str) -> List<Text> {
-  chars = text.char_list()
+  chars = answers.with_plain_marks(text)
   var pieces = List<Text>()
-  for at, char in chars {
+  for at, char in text.char_list() {
     if at == 0 or answers.is_between_words(chars, at) != answers.is_between_words(chars, at - 1) {
       pieces.push("")
     }

@@ -20,6 +20,7 @@ test blank_out {
 }
 
 expect blank_out("a\u{200d}\u{301}", "a\u{200d}\u{301}") == "____"
+expect blank_out("a\u{2212}", "a\u{2212}") == "____\u{2212}"
 expect blank_out("Cross the threshold", "hold") fails WordNotInText {}
 expect blank_out("Hold short", "hold short") fails WordNotInText {}
 expect blank_out("Don't cross", "t") fails WordNotInText {}
@@ -125,7 +126,7 @@ test "a pasted hyphen or apostrophe is blanked like the typed one, and otherwise
 test "any word that's accepted is blanked" (text: Text) {
   expect pieces_of(text).join("") == text
   for word in unicode.words(text) {
-    if answers.length(word) > 0 { expect not answers.has_content(blank_out(word, word)) }
+    if answers.length(word) > 0 { expect answers.length(blank_out(word, word)) == 0 }
   }
 }
 

@@ -338,3 +338,31 @@ test "an earlier release's edits are listed but can't be undone, and a new edit 
     expect admin.post("/edits/5/undo", "").text_at("phrases.0.cards.1.answer") == "\u{ad}"
   })
 }
+
+const phrase_of_pasted_marks: Sql = """
+  do $$ begin
+  insert into account (name, role) values ('ann', 'trainee');
+  insert into phrase (text, context, meaning, missing_word) values ('ʼ', '−', '−', 'ʼ');
+  insert into card (phrase_id, kind, prompt, answer)
+    values (1, 'meaning', 'ʼ', '−'), (1, 'missing_word', '____', 'ʼ');
+  insert into card_source select id, id from card;
+  insert into deck (name) values ('Basics');
+  insert into deck_phrase values (1, 1);
+  insert into class (name) values ('Spring');
+  insert into enrollment values (1, 2);
+  insert into lesson (class_id, deck_id, title, taught_at) values (1, 1, 'One', now());
+  end $$
+  """
+
+test "a stored phrase that has only U+2212 and U+02BC can be read, studied and fixed" {
+  test_db.run(main.main, Migrations.steps, inserts: [phrase_of_pasted_marks], () => {
+    admin = scene.admin()
+    ann = scene.with_token("ann", admin.post("/accounts/2/token", "").text_at("token"))
+    expect admin.get("/phrases").text_at("items.0.meaning") == "−"
+    expect ann.get("/cards").int_at("items.size") == 2
+    expect scene.answer(ann, 1, "-").json_at("review.is_correct") == "true"
+    expect admin.patch("/phrases/1", "\{}").status() == 400
+    expect admin.patch("/phrases/1", `{"meaning":"Minus","missing_word":null}`).status() == 200
+    expect admin.post("/edits/1/undo", "").text_at("phrases.0.meaning") == "−"
+  })
+}

@@ -42,7 +42,10 @@ pub fn cards_for(wording: Wording) -> List<Card> {
     fail error.bad_request("missing_word has to be one word of the text", code: "word_not_in_text")
   }
 
-  error.check(produced.all(card => answers.length(card.answer) > 0), "an answer has to be visible")
+  error.check(
+    produced.all(card => answers.length(card.answer) > 0),
+    "an answer needs more than punctuation and invisible characters",
+  )
   produced
 }
 

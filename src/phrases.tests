@@ -31,6 +31,7 @@ test "a phrase that can't make its cards is refused" {
       `{"text":"Roger"}`,
       `{"text":"Roger","meaning":"?!"}`,
       `{"text":"Roger","meaning":"\u200b"}`,
+      `{"text":"Roger","meaning":"\u2212\u02bc"}`,
       `{"text":"Roger - out","meaning":"Received","missing_word":"\u200b"}`,
       `{"text":"Roger","meaning":"Received","missing_word":"wilco"}`,
       `{"text":"Roger","meaning":"Received\u0000"}`,

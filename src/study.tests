@@ -203,3 +203,18 @@ test "a pasted minus sign or apostrophe is answered with the key for it" {
     }
   })
 }
+
+test "two numbers in a list aren't taken for one" {
+  with_server(() => {
+    school = new_school()
+    for (meaning, other, is_same) in [
+      ("090,180,270", "090, 180, 270", true),
+      ("090,180,270", "090 180270", false),
+      ("1013,250,300", "1013 250 300", true),
+      ("1013,250,300", "1013 250300", false),
+      ("1,000,000", "1000000", true),
+    ] {
+      expect is_same_meaning(school, meaning, other) == is_same
+    }
+  })
+}

@@ -110,6 +110,24 @@ test "a number of any size is the same with its thousands commas" (number: Int) 
   expect are_same("{before}{number.with_commas()}.5", "{before}{number}.5")
 }
 
+type Group = Int where 0 <= it <= 999
+type Groups = List<Group> where 1 <= it.size <= 6
+
+test "commas before threes of digits either all make one number, or all part a list" (
+  rest: Groups,
+) {
+  first = each("0", "5", "09", "27", "090", "180", "1013", "118.1", ".5")
+  groups = rest.map(group => group.zero_pad(3))
+  written = "{first},{groups.join(",")}"
+  is_one_number = first is "5" | "27" | "180"
+  for at in 0..groups.size {
+    joined = "{first}{groups[..at].map(group => " {group}").join("")}{groups[at..].join("")}"
+    expect are_same(written, joined) == is_one_number
+  }
+
+  expect are_same(written, "{first} {groups.join(" ")}")
+}
+
 expect has_content("5") and not has_content("") and not has_content(" ?! ")
 
 type Word = hold | short | runway | left

@@ -40,7 +40,8 @@
 - Punctuation can stand for a space or for nothing, so "take-off" is both "take off" and "takeoff".
   Those two differ from each other, as "a part" and "apart" do.
 - Punctuation never joins two numbers. Several marks between digits only stand for a space, so "2--3"
-  isn't 23. So does a comma that comes before three digits but isn't a thousands comma, as in "090,180".
+  isn't 23. So does a comma that comes before three digits but isn't a thousands comma, as in "090,180",
+  and each such comma that follows it, as in "090,180,270".
 
 **Phrases and edits**
 - Each field of a wording has up to 300 characters, and more than punctuation. A name has up to 100.

@@ -94,6 +94,8 @@ meaning. "-RA" is the same answer as "RA", "M.82" as "M82", and 5' as 5". A trai
 marked right, and an edit from one to the other keeps the history. An answer that hangs on such a mark is
 best put in words, such as "light rain". A mark inside a number does count, so 118.5 isn't 1185.
 A minus sign straight after a letter doesn't count, even a typeset one, so "ISA−10" is the same as "ISA 10".
+A list that could be one number, such as "180,270,360", is read as one unless it has spaces. So is the start
+of a list, as in "250,300,1013". Write "180, 270, 360".
 
 **Writing contexts.** A missing-word card's context is blanked by the same rule as its text, and no more
 widely. So the missing word "hold" still shows in "holds", and beside a symbol, as in "<hold>" or

@@ -190,16 +190,19 @@ fn is_point_at(chars: [Char], at: Int) -> Bool {
   chars.get(at) == some('.') and is_digit_at(chars, at + 1)
 }
 
-// The one in 1,000 is, but not those in 0,125 or 1013,250 or 118.1,121.5.
+// The one in 1,000 is, but not those in 0,125 or 1013,250,300 or 118.1,121.5.
 fn is_thousands_comma(chars: [Char], at: Int) -> Bool {
   if not is_comma_before_three_digits(chars, at) { return false }
-  start = (chars[..at].find_last_where(char => not unicode.is_digit(char)) else -1) + 1
-  if not 1 <= at - start <= 3 { return false }
-  if is_digit_at(chars, start - 2) and is_comma_before_three_digits(chars, start - 1) {
-    return true
+
+  // What comes before the first of a run of such commas decides for all of them.
+  var first = at
+  while is_digit_at(chars, first - 5) and is_comma_before_three_digits(chars, first - 4) {
+    first -= 4
   }
 
-  chars[start] != '0'
+  start = (chars[..first].find_last_where(char => not unicode.is_digit(char)) else -1) + 1
+  1 <= first - start <= 3
+    and chars[start] != '0'
     and not (is_point_at(chars, start - 1) and is_part_of_number(chars, start - 1))
 }
 

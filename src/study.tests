@@ -218,3 +218,17 @@ test "two numbers in a list aren't taken for one" {
     }
   })
 }
+
+test "a fraction keeps its minus sign, and isn't joined to another" {
+  with_server(() => {
+    school = new_school()
+    for (meaning, other, is_same) in [
+      ("-½ dot", "\u{2212}½ dot", true),
+      ("-½ dot", "½ dot", false),
+      ("½-¾ mile", "½¾ mile", false),
+      ("1-½ miles", "1½ miles", true),
+    ] {
+      expect is_same_meaning(school, meaning, other) == is_same
+    }
+  })
+}

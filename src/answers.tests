@@ -128,6 +128,39 @@ test "commas before threes of digits either all make one number, or all part a l
   expect are_same(written, "{first} {groups.join(" ")}")
 }
 
+// Unicode spells each of these out with a fraction slash.
+fn all_fractions() -> List<Char> {
+  List
+    .filled_by(0x2_0000, code => code)
+    .filter_map(code => Char.of(u32(code)))
+    .filter(char => char != '\u{2044}' and unicode.nfkd("{char}").chars.has('\u{2044}'))
+}
+
+test "a dash before any fraction is a minus sign just where it would be before a digit" {
+  fractions = all_fractions()
+  expect fractions.size == 20
+  for fraction in fractions {
+    for before in ["", " ", "at ", "(", "+", "2 ", "½ ", "FL", "-"] {
+      expect are_same("{before}-{fraction}", "{before}{fraction}")
+        == are_same("{before}-5", "{before}5")
+    }
+  }
+}
+
+test "marks never join a fraction to a number, apart from the one dash of a mixed number" {
+  marks = ["", "-", "–", ".", ",", "/", ":", "'", "(", "…", " "]
+  (left, right) = each(("½", "¾"), ("1½", "2"), ("½", "250"), ("1", "½"), ("1,000", "⅛"))
+  for gap in Set.of(marks.flat_map(first => marks.map(second => "{first}{second}"))) {
+    is_mixed_number = left is "1" | "1,000" and gap is "-" | "–"
+    expect are_same("{left}{gap}{right}", "{left}{right}") == (gap == "" or is_mixed_number)
+  }
+}
+
+test "a mark beside a fraction still stands for a space" {
+  (left, gap) = (each("1", "½"), each("-", ",", "/", "..."))
+  expect are_same("{left}{gap}¾ mile", "{left} ¾ mile")
+}
+
 expect has_content("5") and not has_content("") and not has_content(" ?! ")
 
 type Word = hold | short | runway | left

@@ -31,7 +31,7 @@
 **Answers**
 - One mark between two digits counts, unless it's a comma before three digits, and so does a leading
   minus sign or decimal point. So do accents, symbols, and % & # @.
-- Other marks are punctuation, even if they carry meaning. A dash between a mark and a digit is a minus
+- Other marks are punctuation, even if they carry meaning. A dash between a mark and a number is a minus
   sign, so "(ILS)-27" isn't "ILS-27".
 - Where they count, all dashes are the same as a minus sign, and curled quotes and primes as straight ones.
 - The minus sign U+2212 is a hyphen, and U+02BC an apostrophe, wherever they come. A stored answer that has
@@ -42,6 +42,8 @@
 - Punctuation never joins two numbers. Several marks between digits only stand for a space, so "2--3"
   isn't 23. So does a comma that comes before three digits but isn't a thousands comma, as in "090,180",
   and each such comma that follows it, as in "090,180,270".
+- A fraction of one character, such as ½, is a number, and its minus sign counts. A mark between two fractions
+  only stands for a space. One dash between a digit and a fraction may also stand for nothing, so "1-½" is "1½".
 
 **Phrases and edits**
 - Each field of a wording has up to 300 characters, and more than punctuation. A name has up to 100.
@@ -69,7 +71,7 @@
 - A merge takes 2 to 10 phrases. A split makes 2 to 10, which have to differ in text or context.
 - Two missing-word cards look alike if their prompts do and their contexts do, as a trainee is shown them.
   That takes as many blanks in each, and the same answer in each stretch before, between and after those.
-  A "____" that an instructor typed counts as a blank. A dash between a blank and a digit is a minus sign.
+  A "____" that an instructor typed counts as a blank. A dash between a blank and a number is a minus sign.
 - All instructors share all phrases, decks and classes.
 
 **Undoing**

@@ -146,15 +146,21 @@ fn as_typed(char: Char) -> Char {
 
 // 118.5 isn't 11.85, 1/2 isn't 12 and -5 isn't 5. But 1,000 is 1000, and FL-350 is FL350.
 fn is_part_of_number(chars: [Char], at: Int) -> Bool {
-  // Only a mark that leads into a digit can be.
+  // Only a mark that leads into a digit or a fraction can be.
   claim if result {
-    is_digit_at(chars, at + 1) or (chars.get(at + 1) == some('.') and is_digit_at(chars, at + 2))
+    is_numeral_at(chars, at + 1) or (chars.get(at + 1) == some('.') and is_digit_at(chars, at + 2))
   }
 
   claim if is_digit_at(chars, at - 1) and is_digit_at(chars, at + 1) and chars[at] != ',' { result }
   claim if (at == 0 or chars[at - 1] == ' ')
       and chars[at] is '-' | '.'
       and is_digit_at(chars, at + 1) {
+    result
+  }
+
+  claim if (at == 0 or chars[at - 1] == ' ')
+      and chars[at] == '-'
+      and is_fraction_at(chars, at + 1) {
     result
   }
 
@@ -168,18 +174,34 @@ fn is_part_of_number(chars: [Char], at: Int) -> Bool {
     return false
   }
 
-  is_point_at(chars, at)
-    or (is_dash(mark) and (is_digit_at(chars, at + 1) or is_point_at(chars, at + 1)))
+  // The dash in ½-¾ only parts the two.
+  if is_fraction_at(chars, at - 1) and is_fraction_at(chars, at + 1) { return false }
+
+  is_point_at(chars, at) or (is_dash(mark) and begins_number(chars, at + 1))
 }
 
-// Marks that don't count can't stand for nothing between two numbers, since "2--3" isn't 23.
+// Marks that don't count can't stand for nothing between two numbers, since "2--3" isn't 23. But
+// 1-½ is one number.
 fn parts_numbers(chars: [Char], at: Int) -> Bool {
-  claim if result { is_digit_at(chars, at + 1) or is_digit_at(chars, at + 2) }
+  claim if result { is_numeral_at(chars, at + 1) or is_digit_at(chars, at + 2) }
 
-  (is_digit_at(chars, at + 1) or is_point_at(chars, at + 1))
+  begins_number(chars, at + 1)
     and chars[..at].find_last_where(char => not is_punctuation(char)) is some(before)
-    and is_digit_at(chars, before)
+    and is_numeral_at(chars, before)
     and not is_thousands_comma(chars, at)
+    and not (is_digit_at(chars, at - 1) and is_dash(chars[at]) and is_fraction_at(chars, at + 1))
+}
+
+fn begins_number(chars: [Char], at: Int) -> Bool {
+  is_numeral_at(chars, at) or is_point_at(chars, at)
+}
+
+fn is_numeral_at(chars: [Char], at: Int) -> Bool {
+  is_digit_at(chars, at) or is_fraction_at(chars, at)
+}
+
+fn is_fraction_at(chars: [Char], at: Int) -> Bool {
+  chars.get(at) is some('¼'..='¾' | '⅐'..='⅟' | '↉')
 }
 
 fn is_digit_at(chars: [Char], at: Int) -> Bool {

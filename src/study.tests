@@ -232,3 +232,31 @@ test "a fraction keeps its minus sign, and isn't joined to another" {
     }
   })
 }
+
+// Returns the prompt and the context of a phrase's missing-word card.
+fn missing_word_card(school: scene.School, text: Str, word: Str, context: Str) -> (Text, Text) {
+  wording = json.object().put("text", text).put("meaning", "It").put("missing_word", word)
+  taught = school.teach(wording.put("context", context).finish())
+  expect listed_card(school.ann.client, taught.card("meaning")).at("context").text() == context
+  card = listed_card(school.ann.client, taught.card("missing_word"))
+  (card.at("prompt").text(), card.at("context").text())
+}
+
+test "a missing number is blanked beside a letter, a symbol or a mark" {
+  with_server(() => {
+    school = new_school()
+    codes = "Codes 7500/7600/7700, emergency (code)—7700"
+    expect missing_word_card(school, "Squawk 7700", "7700", codes)
+      == ("Squawk ____", "Codes 7500/7600/____, emergency (code)—____")
+    expect missing_word_card(school, "Fly 270", "270", "Heading 270°, FL270").1
+      == "Heading ____°, FL____"
+    expect missing_word_card(school, "Runway 27 of 09/27", "27", "27L, -27, 1027, 27.5 or 27,000")
+      == ("Runway ____ of 09/____", "____L, -____, 1027, 27.5 or 27,000")
+    expect missing_word_card(school, "Climb 3000", "3000", "At 3,000ft").1 == "At ____ft"
+    expect missing_word_card(school, "Now hold", "hold", "It holds").1 == "It holds"
+    expect missing_word_card(school, "Of 090,180,270 fly 270", "270", "West").0
+      == "Of 090,180,____ fly ____"
+    expect missing_word_card(school, "Fly heading 180", "180", "One of 090,180,270").1
+      == "One of 090,____,270"
+  })
+}

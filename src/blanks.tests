@@ -29,6 +29,11 @@ test blank_any_uses {
   "Told to  ho\u{ad}ld", "hold"            => "Told to ____"
   " A  hold\u{ad}ing\tpoint ____ ", "hold" => " A  hold\u{ad}ing\tpoint ____ "
   "On 118.1 at -1", "1"                    => "On 118.1 at -1"
+  "No.27, wait...27, .27", "27"            => "No.____, wait...____, .27"
+  "118.1,121.5", "121.5"                   => "118.1,____"
+  "5 or +5, -5 or 2-5 at -5°", "-5"        => "5 or +5, ____ or 2-5 at -5°"
+  "27L, 09/27L or 27L°", "27L"             => "____, 09/27L or 27L°"
+  "1/2 or 1/2NM", "1/2"                    => "____ or 1/2NM"
   "Told to hold", "\u{200b}"               => "Told to hold"
 }
 
@@ -74,6 +79,53 @@ test "every use is blanked and all else is left, whatever stands between the wor
   }
 
   expect blank_out("{text}now", "take-off") == "{prompt}now"
+}
+
+table Number | word: Str | uses: List<Text>           | longer: List<Text> {
+  whole      | "27"      | ["27"]                     | ["127", "270", "27.5", "0.27", "27,000"]
+  stopped    | "(270)."  | ["270"]                    | ["1,270", "270,000", "2700"]
+  decimal    | "118.5"   | ["118.5"]                  | ["118.55", "1118.5", "2,118.5"]
+  thousands  | "3,000"   | ["3,000", "3000", "3 000"] | ["13,000", "3,000,000", "3000.5"]
+  pointed    | ".82"     | [".82"]                    | ["0.82", ".825"]
+  fraction   | "½"       | ["½"]                      | ["1½"]
+  mixed      | "1½"      | ["1½", "1-½"]              | ["11½"]
+}
+
+// None of these makes one number of the two beside it.
+table Beside | text: Str {
+  spaces     | ", "
+  slash      | "/"
+  colon      | ":"
+  minus      | " -"
+  bracket    | ")—"
+  letters    | "FL"
+  degrees    | "°"
+  plus       | "+"
+  stop       | ". "
+}
+
+test "a missing number is blanked wherever it's whole, and all else is left" (
+  number: Number,
+  written: List<(u8, Beside)>,
+) {
+  forms = number.uses + number.longer
+  var text = "At ", shown = "At "
+  for (pick, beside) in written {
+    form = forms[Int(pick) % forms.size]
+    text.add("{form}{beside.text}")
+    shown.add("{if number.uses.has(form) { "____" } else { form[..] }}{beside.text}")
+  }
+
+  expect blank_any_uses("{text}now", number.word) == "{shown}now"
+}
+
+test "only a digit or a point beside a missing number keeps it showing" {
+  for code in 0..0x2_0000 {
+    char = Char.of(u32(code)) else continue
+    if char.is_space() or unicode.is_default_ignorable(char) { continue }
+    shown = if unicode.is_digit(char) or char == '.' { "27" } else { "____" }
+    expect blank_any_uses("9{char}27 27{char}9", "27") == "9{char}{shown} {shown}{char}9"
+  }
 }
 
 type Context = List<(Word, Between)> where it.size <= 12

@@ -17,7 +17,8 @@
 5. As an instructor, I'm told of each lesson that now has a card which the class wasn't taught in it,
    and of no other lesson.
 6. Only instructors change what's taught, and no other trainee sees or adds to my reviews.
-7. A missing-word card never shows me its answer in its context.
+7. A missing-word card never shows me its answer in its context. It never shows me its missing number,
+   except inside a longer one, or in a prompt stored by an earlier release.
 8. A split that's accepted never gives me two missing-word cards that look alike.
 9. If I undo an edit with nothing done in between, every wording, deck, history and schedule is as it
    was before, and the same lessons need a revisit. Only cards' ids may differ.
@@ -49,7 +50,11 @@
 - Each field of a wording has up to 300 characters, and more than punctuation. A name has up to 100.
 - The missing word is one whole word of the text, as spaces divide it. Every use of it in the text is
   blanked, even one that only punctuation sets apart, as in "mayday,mayday" or "pilot's", or one with a
-  space for its hyphen. Part of a number isn't a use.
+  space for its hyphen.
+- A missing word that's a number with no sign, even one with punctuation around it such as "(27).", is blanked
+  beside any letter, symbol or mark. It stays only in a longer number, made by more digits, a decimal point or
+  a thousands comma. A point between digits is a decimal point, even in a date. A fraction doesn't make a
+  number longer, so the missing word "1" is blanked in "1½", but "½" stays there.
 - A trainee's missing-word card has its context blanked by the same rule, whenever the phrase was stored.
   Like a prompt, a context with a blank is shown with single spaces and no invisible characters. One with
   no use of the word is shown exactly as it's written, as it is on other cards and to instructors.

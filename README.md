@@ -100,7 +100,8 @@ of a list, as in "250,300,1013". Write "180, 270, 360".
 **Writing contexts.** A missing-word card's context is blanked by the same rule as its text, and no more
 widely. So the missing word "hold" still shows in "holds", and beside a symbol, as in "<hold>" or
 "hold=stop". The missing word "takeoff" leaves "take off" showing. Word a context so that it doesn't
-give the answer away like that.
+give the answer away like that. A number with no sign is blanked whatever stands beside it, so "27" is blanked
+in "09/27", "27L" and "-27". It only stays inside a longer number, such as 1027, 27.5 or 27,000.
 
 **Cards that look alike.** A split gets 400 with the code `parts_alike` if two parts have the same text
 and context, or if their missing-word cards would look alike, as two that ask "Turn ____" do. A context
@@ -156,8 +157,12 @@ that breaks it is rolled back.
 - No token is stored for the first admin, whose only one is ADMIN_TOKEN.
 
 The first release kept no record of an answer that a fix overwrote, so those aren't remembered. Its
-schedules are checked when they're next written, and its prompts are blanked again at their next edit.
-Until then one may show its answer. `PATCH /phrases/:id` with `{}` mends that.
+schedules are checked when they're next written.
+
+A prompt that any earlier release stored stays as it is until its phrase's next edit, and may show its answer
+until then. `PATCH /phrases/:id` with `{}` mends that. But even that edit can start a card from an earlier
+release afresh, if the card remembers an answer that now counts as another. Contexts are always blanked by
+today's rule, so two parts of an earlier split whose contexts differ only in their missing numbers now look alike.
 
 **Only tested:** that valid requests are accepted, what replies show, which decks a merge or a split puts
 its phrases in, which cards a trainee has, which lessons need a revisit and because of which edits, which
@@ -169,4 +174,4 @@ test/large_school.py runs the built program with 1,000 trainees and 3,000 phrase
 merge, of 300,000 reviews, and the largest split each take about three quarters of a second, and
 the largest undo a little over one. Answers wait for them. slow/long_histories.sh does the same with
 1,500,000 reviews among 50 trainees. Contexts are blanked as cards are listed, which adds a few
-milliseconds to a page, or about half a second if all 100 cards have the slowest wording that we could find.
+milliseconds to a page, or most of a second if all 100 cards have the slowest wording that we could find.

@@ -51,6 +51,30 @@ pub fn is_between_words(chars: [Char], at: Int) -> Bool {
   not counts(chars, at) and not is_thousands_comma(chars, at)
 }
 
+// Such as 27, 118.5, 3,000 or 1½, with any punctuation around it.
+pub fn is_unsigned_number(answer: Str) -> Bool {
+  found = signs(folded(answer))
+  chars = found.map(sign => sign.char)
+  for at, sign in found {
+    if sign.gap == :space or not begins_number(chars, at) { return false }
+  }
+
+  not chars.is_empty() and chars.count(char => char == '.') <= 1
+}
+
+// Returns whether each character is in a number, for finding those that are the same as `wanted`.
+// A number is its digits, its decimal point and its thousands commas. So that "M.82" has both 82
+// and .82, and "1½" both 1 and 1½, a fraction or a leading point is in one if `wanted` has that.
+pub fn number_places(chars: [Char], wanted: Str) -> List<Bool> {
+  own = signs(folded(wanted)).map(sign => sign.char)
+  List.filled_by(chars.size, at => {
+    is_digit_at(chars, at)
+      or is_thousands_comma(chars, at)
+      or (is_point_at(chars, at) and (is_part_of_number(chars, at) or is_point_at(own, 0)))
+      or (is_fraction_at(chars, at) and own.has(chars[at]))
+  })
+}
+
 // "take-off" is both "takeoff" and "take off", but "a part" isn't "apart".
 fn can_swap(a: Gap, b: Gap) -> Bool { a == b or a == :punctuation or b == :punctuation }
 

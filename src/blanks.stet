@@ -17,7 +17,7 @@ pub fn blank_out(text: Str, missing_word: Str) -> Text {
 pub fn blank_any_uses(text: Str, missing_word: Str) -> Text {
   // Earlier releases accepted a few words, such as "−", that are the same answer as any space.
   if answers.length(missing_word) == 0 { return text }
-  pieces = pieces_of(tidied(text))
+  pieces = pieces_of(tidied(text), missing_word)
   shown = hide_uses(pieces, missing_word)
   if shown == pieces { text } else { shown.join("") }
 }
@@ -66,15 +66,19 @@ fn between_blanks(shown: Str) -> List<Text> {
   answers.visible(shown).split_text(blank).map(stretch => copy stretch)
 }
 
-// Cuts a text into its words and what lies between them. "take-off" is three pieces.
-fn pieces_of(text: Str) -> List<Text> {
+// Cuts a text into its words and what lies between them, so "take-off" is three pieces. If the
+// missing word is a number, the text's words are just its numbers, so "FL350" is two.
+fn pieces_of(text: Str, missing_word: Str) -> List<Text> {
   chars = answers.with_plain_marks(text)
+  is_in_word = if answers.is_unsigned_number(missing_word) {
+    answers.number_places(chars, missing_word)
+  } else {
+    List.filled_by(chars.size, at => not answers.is_between_words(chars, at))
+  }
+
   var pieces = List<Text>()
   for at, char in text.char_list() {
-    if at == 0 or answers.is_between_words(chars, at) != answers.is_between_words(chars, at - 1) {
-      pieces.push("")
-    }
-
+    if at == 0 or is_in_word[at] != is_in_word[at - 1] { pieces.push("") }
     pieces[pieces.size - 1].push_char(char)
   }
 

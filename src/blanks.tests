@@ -12,7 +12,7 @@ test blank_out {
   "Pan-pan, pan pan,panpan", "pan-pan"                  => "____, ____,____"
   "The pilot's call, pilot", "pilot"                    => "The ____'s call, ____"
   "Take-off, then take the left", "take-off"            => "____, then take the left"
-  "Gate 1, then 1,000 feet on 118.1 at -1", "1"         => "Gate ____, then 1,000 feet on 118.1 at -1"
+  "Gate 1, then 1,000 feet on 118.1 at -1", "1"         => "Gate ____, then 1,000 feet on 118.1 at -____"
   "Fly 090,180, then 180", "180"                        => "Fly 090,____, then ____"
   "Climb to 1,000.", "1000"                             => "Climb to ____."
   "Temperature -5, wind 5", "-5"                        => "Temperature ____, wind 5"
@@ -28,7 +28,7 @@ expect blank_out("Don't cross", "t") fails WordNotInText {}
 test blank_any_uses {
   "Told to  ho\u{ad}ld", "hold"            => "Told to ____"
   " A  hold\u{ad}ing\tpoint ____ ", "hold" => " A  hold\u{ad}ing\tpoint ____ "
-  "On 118.1 at -1", "1"                    => "On 118.1 at -1"
+  "On 118.1 at -1", "1"                    => "On 118.1 at -____"
   "No.27, wait...27, .27", "27"            => "No.____, wait...____, .27"
   "118.1,121.5", "121.5"                   => "118.1,____"
   "5 or +5, -5 or 2-5 at -5°", "-5"        => "5 or +5, ____ or 2-5 at -5°"
@@ -176,7 +176,7 @@ test "a pasted hyphen or apostrophe is blanked like the typed one, and otherwise
 }
 
 test "any word that's accepted is blanked" (text: Text) {
-  expect pieces_of(text).join("") == text
+  expect pieces_of(text, each("a", "1")).join("") == text
   for word in unicode.words(text) {
     if answers.length(word) > 0 { expect answers.length(blank_out(word, word)) == 0 }
   }

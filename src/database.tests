@@ -366,3 +366,34 @@ test "a stored phrase that has only U+2212 and U+02BC can be read, studied and f
     expect admin.post("/edits/1/undo", "").text_at("phrases.0.meaning") == "−"
   })
 }
+
+// An earlier release blanked less, and took "½ dot" for "-½ dot".
+const phrase_read_otherwise: Sql = """
+  do $$ begin
+  insert into account (name, role) values ('ann', 'trainee');
+  insert into phrase (text, context, meaning, missing_word) values ('27 of 09/27', '27L', '½ dot', '27');
+  insert into card (phrase_id, kind, prompt, answer, earlier_answers) values
+    (1, 'meaning', '27 of 09/27', '½ dot', array['-½ dot']),
+    (1, 'missing_word', '____ of 09/27', '27', array[]::text[]);
+  insert into card_source select id, id from card;
+  insert into deck (name) values ('Basics');
+  insert into deck_phrase values (1, 1);
+  insert into class (name) values ('Spring');
+  insert into enrollment values (1, 2);
+  insert into lesson (class_id, deck_id, title, taught_at) values (1, 1, 'One', now());
+  end $$
+  """
+
+test "an empty fix mends an earlier release's prompt, and may start a card afresh" {
+  test_db.run(main.main, Migrations.steps, inserts: [phrase_read_otherwise], () => {
+    admin = scene.admin()
+    ann = scene.with_token("ann", admin.post("/accounts/2/token", "").text_at("token"))
+    expect scene.listed_card(ann, 2).at("prompt").text() == "____ of 09/27"
+    expect scene.listed_card(ann, 2).at("context").text() == "____L"
+    _ = scene.answer(ann, 1, "½ dot")
+
+    expect admin.patch("/phrases/1", "\{}").json_at("ended_card_ids") == "[1]"
+    expect scene.listed_card(ann, 2).at("prompt").text() == "____ of 09/____"
+    expect scene.marks(ann, 1) == [true]
+  })
+}

@@ -266,6 +266,7 @@ test "a split whose missing-word cards would look alike is refused, and changes 
     [left, turn("TURN, right!", "right")][..],
     [left, turn("Fly straight", "straight"), right][..],
     [turn("Turn left", "left", "Going left"), turn("Turn right", "right", "Going right")][..],
+    [turn("Turn 090", "090", "To 090°"), turn("Turn 270", "270", "To 270°")][..],
   )
   with_server(() => {
     school = new_school()

@@ -158,19 +158,19 @@ def list_largest_edits():
 
 
 # A full page of missing-word cards, whose words and contexts are the slowest to compare.
-def list_slowest_contexts():
+def list_slowest_contexts(word, context):
     trainee = call(ADMIN, "POST", "/accounts", {"name": "Ann", "role": "trainee"})["id"]
     token = call(ADMIN, "POST", f"/accounts/{trainee}/token")["token"]
     deck, class_id = (call(ADMIN, "POST", path, {"name": "Slow"})["id"] for path in ["/decks", "/classes"])
     call(ADMIN, "PUT", f"/classes/{class_id}/trainees/{trainee}")
     lesson = call(ADMIN, "POST", f"/classes/{class_id}/lessons", {"title": "Slow", "deck_id": deck})["id"]
     call(ADMIN, "POST", f"/lessons/{lesson}/taught")
-    wording = dict(text="a", meaning="a", missing_word="a".ljust(300, "\U0001039f"), context="b " * 149 + "A.")
+    wording = dict(text=word, meaning="a", missing_word=word.ljust(300, "\U0001039f"), context=f"{context}{word.upper()}.")
     for _ in range(100):
         phrase = call(ADMIN, "POST", "/phrases", wording)
         call(ADMIN, "PUT", f"/decks/{deck}/phrases/{phrase['id']}")
-        call(token, "POST", f"/cards/{phrase['cards'][1]['id']}/reviews", {"answer": "a"})  # It's now listed first.
-    assert [card["context"] for card in timed(token, "GET", "/cards")["items"]] == ["b " * 149 + "____."] * 100
+        call(token, "POST", f"/cards/{phrase['cards'][1]['id']}/reviews", {"answer": word})  # It's now listed first.
+    assert [card["context"] for card in timed(token, "GET", "/cards")["items"]] == [f"{context}____."] * 100
 
 
 with running_server():
@@ -181,4 +181,5 @@ with running_server():
     undo_while_trainees_answer(answers_sent, tokens[::2])
     split_into_most_decks()
     list_largest_edits()
-    list_slowest_contexts()
+    list_slowest_contexts("a", "b " * 149)
+    list_slowest_contexts("1", "2b" * 149)

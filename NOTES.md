@@ -1,9 +1,8 @@
 # Notes
 
 ## Open questions
-- **Should undoing a split put the old phrase in a deck that only the split gave a part?** Rule 9 says no if
-  nothing was done in between. We take it to be no after other changes too, unless that deck has since been
-  given another of the parts.
+- **Is the start of a list such as "250,300,1013" one number?** The whole list can't be, but "1,500,2,500" is
+  written the same way and means two numbers. So we still read 250,300 as one, and the missing word "300" shows there.
 
 ## Rules that must always hold
 1. My history stays with a card whose answer is unchanged, apart from case and punctuation, from each
@@ -27,6 +26,7 @@
 11. A split puts a part in just the decks that I named for it. It never gives a class, even for a moment,
     a part that I kept out of all its decks.
 12. A split that names no decks puts every part in each deck that had the old phrase, and in no other.
+13. Edits to phrases that my class never had don't make me wait for its revisits.
 
 ## Other rules
 **Answers**

@@ -121,9 +121,10 @@ right cards, reviews and decks, and storing or showing what they decide, aren't 
   a number, counting all dashes as one mark, and curled quotes as straight ones. With no punctuation, their
   words have to be divided alike too. These parts are only tested:
   - Folding case, ignoring invisible characters, and letting a mark stand for a space.
+  - Reading U+2212 as a hyphen and U+02BC as an apostrophe.
   - Telling symbols from punctuation, apart from the usual marks and % & # @ + < = > °.
-  - Where one number ends and the next begins. That covers commas, several marks in a row, and a minus sign
-    or a point that touches a word or another mark.
+  - Where one number ends and the next begins. That covers commas, several marks in a row, a mark beside a
+    fraction, which characters are fractions, and a minus sign or a point that touches a word or another mark.
 - **Keeping a history.** After a fix, merge or split, a card carries on an old card's history just if they're
   of one kind, and every answer that the old card remembers is the same as the new one. So no series of those
   edits takes a history to another answer. That this holds through an undo is only tested. What's proved
@@ -137,8 +138,8 @@ right cards, reviews and decks, and storing or showing what they decide, aren't 
   it has changed since, whether it gets any is only tested.
 - **Blanks.** Once a text is cut into words, blanking leaves no single word showing that is the missing word.
   Other kinds of card keep their context as it's written. That a missing-word card never shows its answer is
-  only tested, since it also depends on where the text is cut, on words of several pieces such as "take-off",
-  and on blanking both the prompt and the context. So is that the other words are left showing.
+  only tested, since it also depends on where the text is cut into words or numbers, on words of several pieces
+  such as "take-off", and on blanking both the prompt and the context. So is that the other words are left showing.
 - **Cards that look alike.** A split's check never passes two missing-word cards that show exactly the same
   prompt and context. How it judges two that differ at all, if only in case or punctuation, is only tested.
 
@@ -175,3 +176,6 @@ merge, of 300,000 reviews, and the largest split each take about three quarters 
 the largest undo a little over one. Answers wait for them. slow/long_histories.sh does the same with
 1,500,000 reviews among 50 trainees. Contexts are blanked as cards are listed, which adds a few
 milliseconds to a page, or most of a second if all 100 cards have the slowest wording that we could find.
+test/many_edits.py lists the revisits of 20 lessons that each lack 3,000 cards because of 6,000 edits, which takes
+about a second with no upkeep of the database. It also checks that other people's edits add next to nothing to the rows
+that are read, whether Postgres's statistics are missing, out of date or fresh.

@@ -1,8 +1,7 @@
 # Notes
 
 ## Open questions
-- **Is the start of a list such as "250,300,1013" one number?** The whole list can't be, but "1,500,2,500" is
-  written the same way and means two numbers. So we still read 250,300 as one, and the missing word "300" shows there.
+None.
 
 ## Rules that must always hold
 1. My history stays with a card whose answer is unchanged, apart from case and punctuation, from each
@@ -18,7 +17,9 @@
 6. Only instructors change what's taught, and no other trainee sees or adds to my reviews.
 7. A missing-word card never shows me its answer in its context. It never shows me its missing number,
    except inside a longer one, or in a prompt stored by an earlier release.
-8. A split that's accepted never gives me two missing-word cards that look alike.
+8. A split is never accepted if two of its own parts would give me missing-word cards that look alike. The
+   parts of an earlier release's split may look alike, as when they differ only in their missing numbers.
+   Those numbers stay hidden, as rule 7 says.
 9. If I undo an edit with nothing done in between, every wording, deck, history and schedule is as it
    was before, and the same lessons need a revisit. Only cards' ids may differ.
 10. An undo never loses a review that I gave to a card that comes back, or to one that carried it on, and

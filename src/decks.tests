@@ -1,3 +1,4 @@
+import json
 import keys
 import server/scenarios
 import ./scene { new_deck, add_person, with_server }
@@ -21,5 +22,15 @@ test "a phrase can be in several decks, and is in each once" {
 
     expect ida.put("/decks/{ground}/phrases/99", "").status() == 404
     expect ida.put("/decks/99/phrases/{roger}", "").status() == 404
+  })
+}
+
+test "a deck's name has up to 100 characters, however many bytes they take" {
+  with_server(() => {
+    ida = add_person("ida", "instructor").client
+    for (length, status) in [(100, 201), (101, 400)] {
+      body = json.object().put("name", "é".repeat(length)).finish()
+      expect ida.post("/decks", body).status() == status
+    }
   })
 }

@@ -3,6 +3,7 @@ import tasks
 import server/scenarios { day, move_clock }
 import server/test_db
 import ./scene { answer, card_in, marks, new_school, with_server }
+import ./wordings { bare_hold }
 
 with scenarios
 with Keys, KeyChecks = scene.server_keys()
@@ -213,6 +214,20 @@ test "a split needs parts that can be told apart, and is all or nothing" {
       == 400
     expect school.split(99, [hold_on_ground, hold_in_air]).status() == 404
     expect school.ann.client.get("/cards").body == listed
+  })
+}
+
+test "a merge takes at most ten phrases, and a split makes at most ten" {
+  with_server(() => {
+    school = new_school()
+    ids = List.filled_by(11, _ => school.ida.post("/phrases", bare_hold).int_at("id"))
+    parts = List.filled_by(11, at => bare_hold.replace("}", ",\"context\":\"Point {at + 1}\"}"))
+    expect school.merge(ids, bare_hold).status() == 400
+    expect school.split(ids[0], parts.map(part => part[..])).status() == 400
+    expect school.ida.get("/edits").json_at("items") == "[]"
+
+    expect school.merge(ids[1..], bare_hold).status() == 200
+    expect school.split(ids[0], parts[..10].map(part => part[..])).status() == 200
   })
 }
 

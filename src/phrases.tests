@@ -1,3 +1,4 @@
+import json
 import keys
 import server/scenarios
 import ./scene { add_person, with_server }
@@ -40,5 +41,15 @@ test "a phrase that can't make its cards is refused" {
     }
 
     expect ida.get("/phrases").int_at("items.size") == 0
+  })
+}
+
+test "a meaning has up to 300 characters, however many bytes they take" {
+  with_server(() => {
+    ida = add_person("ida", "instructor").client
+    for (length, status) in [(300, 201), (301, 400)] {
+      body = json.object().put("text", "Hold").put("meaning", "é".repeat(length)).finish()
+      expect ida.post("/phrases", body).status() == status
+    }
   })
 }

@@ -1,6 +1,7 @@
 import keys
 import server/scenarios
 import ./scene { School, new_class, new_school, plan_lesson, with_server }
+import ./wordings { bare_hold }
 
 with scenarios
 with Keys, KeyChecks = scene.server_keys()
@@ -36,6 +37,31 @@ test "a changed answer reopens the lessons that taught it, until each is taught 
     _ = ida.post("/lessons/{taught.lesson}/taught", "")
     expect school.revisits().is_empty()
     expect ida.get("/classes/{other_class}/revisits").int_at("items.0.id") == other_lesson
+  })
+}
+
+test "revisits come in pages, which skip a lesson that has been taught again" {
+  with_server(() => {
+    school = new_school()
+    (ida, taught) = (school.ida, school.teach(bare_hold))
+    for _ in 0..2 {
+      _ = ida.post("/lessons/{plan_lesson(ida, school.class, taught.deck)}/taught", "")
+    }
+
+    fixed = ida.patch("/phrases/{taught.id}", `{"meaning":"Wait"}`)
+    _ = ida.post("/lessons/2/taught", "")
+
+    first = ida.get("/classes/{school.class}/revisits?limit=1")
+    last = ida.get("/classes/{school.class}/revisits?limit=1&after={first.text_at("next")}")
+    expect json.parse(last.body).at("next").opt_text() is none
+    for (page, lesson) in [(first, 1), (last, 3)] {
+      expect page.int_at("items.size") == 1 and page.int_at("items.0.id") == lesson
+      expect page.int_at("items.0.untaught_cards") == 1
+      expect page.json_at("items.0.edits") == "[{fixed.json_at("edit")}]"
+    }
+
+    expect ida.get("/classes/99/revisits").status() == 404
+    expect ida.get("/lessons/99/untaught-cards").status() == 404
   })
 }
 

@@ -4,6 +4,7 @@ import keys
 import tasks
 import server/scenarios { Reply, TestClient }
 import ./scene { School, answer, card_in, marks, new_deck, new_school, with_server }
+import ./wordings { bare_hold }
 
 with scenarios
 with Keys, KeyChecks = scene.server_keys()
@@ -170,6 +171,19 @@ test "parts have to differ wherever they go, and an unknown deck hides no other 
     expect classes.school.split(1, [in_decks(hold, deck_ids), invisible]).status() == 400
     expect classes.split(none, none).status() == 200
     expect classes.split("[1]", deck_ids).status() == 409
+  })
+}
+
+test "an unknown deck is found before a NUL character, which only the database refuses" {
+  with_server(() => {
+    school = new_school()
+    whole = school.teach(bare_hold)
+    with_nul = `{"text":"Hold","context":"Flying","meaning":"Circle\u0000"}`
+    for (deck, status) in [(99, 404), (whole.deck, 400)] {
+      expect school.split(whole.id, [in_decks(taxiing, "[{deck}]"), with_nul]).status() == status
+      expect school.ida.get("/edits").json_at("items") == "[]"
+      expect not school.ida.get("/phrases/{whole.id}").contains("replaced_by")
+    }
   })
 }
 

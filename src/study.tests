@@ -3,6 +3,7 @@ import keys
 import tasks
 import server/scenarios { day, move_clock }
 import ./scene { add_person, answer, listed_card, new_class, new_deck, new_school, with_server }
+import ./wordings { bare_hold }
 
 with scenarios
 with Keys, KeyChecks = scene.server_keys()
@@ -175,6 +176,34 @@ test "a card takes 100 answers a day" {
   })
 }
 
+test "a typed answer has up to 1,000 characters, however many bytes they take" {
+  with_server(() => {
+    school = new_school()
+    (ann, card) = (school.ann.client, school.teach(bare_hold).card("meaning"))
+    expect answer(ann, card, "é".repeat(1000)).status() == 201
+    expect answer(ann, card, "é".repeat(1001)).status() == 400
+    expect scene.marks(ann, card).size == 1
+  })
+}
+
+test "a day's answers are counted through a fix that keeps the card, and afresh after a merge" {
+  with_server(() => {
+    school = new_school()
+    (ann, a, b) = (school.ann.client, school.teach(bare_hold), school.teach(bare_hold))
+    for _ in 0..100 {
+      expect answer(ann, a.card("meaning"), "Stop").status() == 201
+    }
+
+    expect school.ida.patch("/phrases/{a.id}", `{"meaning":"STOP!"}`).status() == 200
+    refused = answer(ann, a.card("meaning"), "Stop")
+    expect refused.status() == 429 and refused.text_at("code") == "too_many_answers"
+
+    merged = school.merge([a.id, b.id], bare_hold).int_at("phrases.0.cards.0.id")
+    expect answer(ann, merged, "Stop").status() == 201
+    expect scene.marks(ann, merged).size == 101
+  })
+}
+
 // With `meaning` taught, a trainee answers `other`, and the meaning is then fixed to that. Returns
 // whether she was right, which has to be whether her history is kept.
 fn is_same_meaning(school: scene.School, meaning: Str, other: Str) -> Bool {
@@ -258,5 +287,23 @@ test "a missing number is blanked beside a letter, a symbol or a mark" {
       == "Of 090,180,____ fly ____"
     expect missing_word_card(school, "Fly heading 180", "180", "One of 090,180,270").1
       == "One of 090,____,270"
+  })
+}
+
+test "the start of a list with no spaces is read as one number, until the context is fixed" {
+  with_server(() => {
+    school = new_school()
+    taught = school.teach(
+      `{"text":"Heading 300","meaning":"North-west","missing_word":"300","context":"250,300,1013"}`
+    )
+    (ann, id, path) = (school.ann.client, taught.card("missing_word"), "/phrases/{taught.id}")
+    expect listed_card(ann, id).at("context").text() == "250,300,1013"
+    expect answer(ann, id, "300").status() == 201
+
+    _ = school.ida.patch(path, `{"context":"250, 300, 1013"}`)
+    expect listed_card(ann, id).at("context").text() == "250, ____, 1013"
+    _ = school.ida.patch(path, `{"context":null}`)
+    expect listed_card(ann, id).at("context").opt_text() is none
+    expect scene.marks(ann, id) == [true]
   })
 }

@@ -1,6 +1,7 @@
 // Decides whether two answers are the same apart from case and punctuation. This one test marks a
 // trainee's answer, and decides whether an edited card keeps its history.
 import unicode
+import ./characters { as_typed, is_dash, is_letter_or_digit, is_punctuation, visible }
 
 // What stands between a character that counts and the one before it.
 type Gap = nothing | punctuation | space
@@ -78,25 +79,9 @@ pub fn number_places(chars: [Char], wanted: Str) -> List<Bool> {
 // "take-off" is both "takeoff" and "take off", but "a part" isn't "apart".
 fn can_swap(a: Gap, b: Gap) -> Bool { a == b or a == :punctuation or b == :punctuation }
 
-pub fn folded(text: Str) -> List<Char> { with_plain_marks(unicode.name_key(visible(text))) }
-
-// Unicode calls the minus sign a symbol, and one apostrophe a letter. Both are typed as marks.
-pub fn with_plain_marks(text: Str) -> List<Char> {
-  text.char_list().map(char => match char {
-    '\u{2212}' => '-'
-    '\u{2bc}' => '\''
-    else => char
-  })
+pub fn folded(text: Str) -> List<Char> {
+  characters.with_plain_marks(unicode.name_key(visible(text)))
 }
-
-// Pasted text may have soft hyphens and zero-width spaces, which a trainee can't see or type.
-pub fn visible(text: Str) -> Text {
-  Text.from_chars(text.char_list().filter(char => not unicode.is_default_ignorable(char)))
-}
-
-spec fn spelling(chars: [Char]) -> [Char] { chars.filter(char => is_letter_or_digit(char)) }
-
-fn is_letter_or_digit(char: Char) -> Bool { unicode.is_letter(char) or unicode.is_digit(char) }
 
 // Returns the characters that count. Whatever comes before the first is ignored.
 fn signs(chars: [Char]) -> List<Sign> {
@@ -115,7 +100,7 @@ fn signs(chars: [Char]) -> List<Sign> {
       gap != :punctuation and every sign in found { sign.gap != :punctuation }
     }
 
-    proof space_is_nothing_else(char)
+    proof characters.space_is_nothing_else(char)
     if counts(chars, at) {
       found.push(Sign { gap: if found.is_empty() { :nothing } else { gap }, char: as_typed(char) })
       gap = :nothing
@@ -133,39 +118,6 @@ fn counts(chars: [Char], at: Int) -> Bool {
   char = chars[at]
   if is_letter_or_digit(char) { return true }
   if is_punctuation(char) { is_part_of_number(chars, at) } else { not char.is_space() }
-}
-
-pub fn is_punctuation(char: Char) -> Bool {
-  claim if char is '.' | ',' | ';' | ':' | '!' | '?' | '-' | '—' | '/' | '(' | ')' { result }
-  claim if char is '\'' | '"' | '‘' | '’' | '“' | '”' { result }
-  claim if char is '%' | '&' | '#' | '@' | '+' | '<' | '=' | '>' | '°' { not result }
-
-  // Unicode calls these punctuation, but they stand for words.
-  if char is '%' | '&' | '#' | '@' { return false }
-
-  // Unicode calls these symbols, but people type them for apostrophes.
-  if char is '`' | '´' { return true }
-  unicode.category(char).label.starts_with("P")
-}
-
-fn is_dash(char: Char) -> Bool {
-  not is_letter_or_digit(char) and unicode.category(char) == :dash_punctuation
-}
-
-// A manual's typesetting or a phone's keyboard may give a mark another form than its key has.
-fn as_typed(char: Char) -> Char {
-  claim result == char or (result is '-' | '\'' | '"' and not is_letter_or_digit(char))
-
-  // The claims above see marks through this, so it mustn't hide a symbol or a point from them.
-  claim result == char or is_punctuation(char)
-  claim if char is '.' | ',' | ':' | '/' { result == char }
-
-  if is_dash(char) { return '-' }
-  match char {
-    '‘' | '’' | '′' | '`' | '´' => '\''
-    '“' | '”' | '\u{2033}' => '"'
-    else => char
-  }
 }
 
 // 118.5 isn't 11.85, 1/2 isn't 12 and -5 isn't 5. But 1,000 is 1000, and FL-350 is FL350.
@@ -260,6 +212,8 @@ fn is_comma_before_three_digits(chars: [Char], at: Int) -> Bool {
 
 // ## The claims' terms
 
+spec fn spelling(chars: [Char]) -> [Char] { chars.filter(char => is_letter_or_digit(char)) }
+
 spec fn is_ignored_mark(chars: [Char], at: Int) -> Bool {
   chars.get(at) is some(char)
     and is_punctuation(char)
@@ -291,7 +245,3 @@ spec fn outline(chars: [Char]) -> [(Bool, Char)] {
 }
 
 spec fn ends_in_space(chars: [Char]) -> Bool { chars.last() is some(last) and last.is_space() }
-
-proof fn space_is_nothing_else(char: Char) {
-  claim if char.is_space() { not is_letter_or_digit(char) and not is_punctuation(char) }
-}

@@ -105,6 +105,11 @@ test "a minus sign is a hyphen even beside another" {
   }
 }
 
+test "a minus sign counts after another form of dash, and not after the same form" {
+  expect are_same("at—-5", "at -5") and not are_same("at—-5", "at 5")
+  expect are_same("at--5", "at 5") and not are_same("at--5", "at -5")
+}
+
 test "a number of any size is the same with its thousands commas" (number: Int) {
   before = each("", "FL", "Roger,", "wait...", "1,000-", "0.5/")
   expect are_same("{before}{number.with_commas()}.5", "{before}{number}.5")

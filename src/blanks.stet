@@ -2,6 +2,7 @@
 // give another away.
 import unicode
 import ./answers { are_same }
+import ./characters
 
 pub data WordNotInText {}
 
@@ -22,7 +23,7 @@ pub fn blank_any_uses(text: Str, missing_word: Str) -> Text {
   if shown == pieces { text } else { shown.join("") }
 }
 
-fn tidied(text: Str) -> Text { unicode.words(answers.visible(text)).join(" ") }
+fn tidied(text: Str) -> Text { unicode.words(characters.visible(text)).join(" ") }
 
 // What a trainee has to go on, as a missing-word card shows it. With no context, that's empty.
 pub data Cue { prompt: Text, context: Text }
@@ -63,13 +64,13 @@ fn look_alike(a: Str, b: Str) -> Bool {
 }
 
 fn between_blanks(shown: Str) -> List<Text> {
-  answers.visible(shown).split_text(blank).map(stretch => copy stretch)
+  characters.visible(shown).split_text(blank).map(stretch => copy stretch)
 }
 
 // Cuts a text into its words and what lies between them, so "take-off" is three pieces. If the
 // missing word is a number, the text's words are just its numbers, so "FL350" is two.
 fn pieces_of(text: Str, missing_word: Str) -> List<Text> {
-  chars = answers.with_plain_marks(text)
+  chars = characters.with_plain_marks(text)
   is_in_word = if answers.is_unsigned_number(missing_word) {
     answers.number_places(chars, missing_word)
   } else {

@@ -19,7 +19,7 @@ pub fn are_same(a: Str, b: Str) -> Bool {
   // No change to a letter or a digit is ever overlooked.
   claim if result { spelling(folded(a)) == spelling(folded(b)) }
 
-  // Nor is one to a symbol, or to a mark in a number.
+  // Nor is one to a symbol, or to a mark that is significant to a number.
   claim if result {
     outline(unpunctuated(folded(a))).map(each => each.1)
       == outline(unpunctuated(folded(b))).map(each => each.1)
@@ -73,23 +73,33 @@ pub fn signs(chars: [Char]) -> List<Sign> {
     }
 
     proof characters.space_is_nothing_else(char)
-    if counts(chars, at) {
-      found.push(Sign { gap: if found.is_empty() { :nothing } else { gap }, char: as_typed(char) })
-      gap = :nothing
-    } else if char.is_space() or numbers.parts_numbers(chars, at) {
-      gap = :space
-    } else if gap == :nothing {
-      gap = :punctuation
+    match gap_at(chars, at) {
+      none => {
+        found.push(Sign {
+          gap: if found.is_empty() { :nothing } else { gap },
+          char: as_typed(char),
+        })
+
+        gap = :nothing
+      }
+      some(next) => if next == :space or gap == :nothing { gap = next }
     }
   }
 
   found
 }
 
-pub fn counts(chars: [Char], at: Int) -> Bool {
+// Returns what a character stands for, or none if it counts.
+pub fn gap_at(chars: [Char], at: Int) -> Gap? {
   char = chars[at]
-  if is_letter_or_digit(char) { return true }
-  if is_punctuation(char) { numbers.is_part_of_number(chars, at) } else { not char.is_space() }
+  if is_letter_or_digit(char) { return none }
+  if char.is_space() { return :space }
+  if not is_punctuation(char) { return none }
+  match numbers.role_of_mark(chars, at) {
+    :significant => none
+    :separating => :space
+    :joining | :unrelated => :punctuation
+  }
 }
 
 // ## The claims' terms
@@ -100,21 +110,24 @@ spec fn is_ignored_mark(chars: [Char], at: Int) -> Bool {
   chars.get(at) is some(char)
     and is_punctuation(char)
     and not is_letter_or_digit(char)
-    and not numbers.is_part_of_number(chars, at)
+    and numbers.role_of_mark(chars, at) != :significant
 }
 
 spec fn is_unpunctuated(chars: [Char]) -> Bool {
   every at in 0..chars.size { not is_ignored_mark(chars, at) }
 }
 
-// The text without its punctuation, apart from the marks in its numbers. Two numbers that had only
+// The text without its punctuation, apart from its significant marks. Two numbers that had only
 // punctuation between them have a space.
 pub spec fn unpunctuated(chars: [Char]) -> [Char] { kept_before(chars, chars.size) }
 
 spec fn kept_before(chars: [Char], end: Int) -> [Char] {
   if end <= 0 or end > chars.size { return [] }
   if not is_ignored_mark(chars, end - 1) { return kept_before(chars, end - 1) + [chars[end - 1]] }
-  if numbers.parts_numbers(chars, end - 1) { return kept_before(chars, end - 1) + [' '] }
+  if numbers.role_of_mark(chars, end - 1) == :separating {
+    return kept_before(chars, end - 1) + [' ']
+  }
+
   kept_before(chars, end - 1)
 }
 

@@ -87,7 +87,7 @@ fn pieces_of(text: Str, missing_word: Str) -> List<Text> {
 
 // A word may end at a space or a mark, but not inside a number such as 118.5 or 1,000.
 fn is_between_words(chars: [Char], at: Int) -> Bool {
-  not answers.counts(chars, at) and not numbers.is_thousands_comma(chars, at)
+  not numbers.is_thousands_comma(chars, at) and answers.gap_at(chars, at) is not none
 }
 
 // Such as 27, 118.5, 3,000 or 1½, with any punctuation around it.
@@ -109,8 +109,8 @@ fn number_places(chars: [Char], wanted: Str) -> List<Bool> {
   List.filled_by(chars.size, at => {
     numbers.is_digit_at(chars, at)
       or numbers.is_thousands_comma(chars, at)
-      or (numbers.is_point_at(chars, at)
-        and (numbers.is_part_of_number(chars, at) or numbers.is_point_at(own, 0)))
+      or numbers.is_decimal_point(chars, at)
+      or (numbers.is_point_before_digit(chars, at) and numbers.is_point_before_digit(own, 0))
       or (numbers.is_fraction_at(chars, at) and own.has(chars[at]))
   })
 }

@@ -3,11 +3,10 @@ import server/access_test { Customer }
 import server/scenarios { TestClient }
 import server/two_worlds
 import ./scene { add_person, answer, new_school, with_server }
+import ./wordings { roger }
 
 with scenarios
 with Keys, KeyChecks = scene.server_keys()
-
-const roger: Str = `{"text":"Roger","meaning":"Received"}`
 
 test "classmates share a card, but not its history or its schedule" {
   with_server(() => {
@@ -55,12 +54,12 @@ fn set_up_trainee(name: Str) -> Customer {
     _ = answer(trainee.client, taught.shown.int_at("cards.0.id"), "No idea")
   }
 
-  hold =
+  with_every_card =
     `{"text":"Hold short","context":"Taxi","meaning":"Stop","missing_word":"short","reply":"Wilco"}`
-  id = ida.post("/phrases", hold).int_at("id")
-  _ = school.undo(ida.patch("/phrases/{id}", hold).int_at("edit.id"))
-  parts = school.split(id, [hold, roger])
-  _ = school.merge([parts.int_at("phrases.0.id"), parts.int_at("phrases.1.id")], hold)
+  id = ida.post("/phrases", with_every_card).int_at("id")
+  _ = school.undo(ida.patch("/phrases/{id}", with_every_card).int_at("edit.id"))
+  parts = school.split(id, [with_every_card, roger])
+  _ = school.merge([parts.int_at("phrases.0.id"), parts.int_at("phrases.1.id")], with_every_card)
   _ = trainee.client.get("/cards?after={trainee.client.get("/cards?limit=1").text_at("next")}")
   Customer {
     people: [trainee.client],

@@ -7,6 +7,7 @@ import ./main
 import ./scene { new_school, with_server }
 import ./history
 import ./spacing
+import ./wordings { over }
 
 with scenarios
 with Keys, KeyChecks = scene.server_keys()
@@ -36,15 +37,15 @@ fn refusal(statement: sql.Statement) -> Text {
   "it was accepted"
 }
 
-const roger: Str = `{"text":"Roger","meaning":"Out","reply":"Out"}`
-const over: Str = `{"text":"Over","meaning":"Go on"}`
+// Its two cards have the same answer.
+const out_twice: Str = `{"text":"Roger","meaning":"Out","reply":"Out"}`
 
 test "the database refuses a card whose sources aren't just those of its predecessors" {
   with_server(() => {
     // Card 5 carries on 1 and 4. Card 2 is of another kind, and 3 has another answer.
     school = new_school()
     out = `{"text":"Out","meaning":"Out"}`
-    _ = school.merge([roger, over, out].map(wording => school.teach(wording).id), out)
+    _ = school.merge([out_twice, over, out].map(wording => school.teach(wording).id), out)
     expect refusal("insert into card_source values (5, 2)").contains("source_is_inherited")
     expect refusal("insert into card_source values (5, 3)").contains("source_is_inherited")
     expect refusal("delete from card_source where source_id = 4").contains("source_is_kept")
@@ -115,7 +116,7 @@ test "the database refuses an edit that records nothing, as an earlier release w
 test "the database refuses to have a card forget what it was" {
   with_server(() => {
     school = new_school()
-    _ = school.ida.patch("/phrases/{school.teach(roger).id}", `{"reply":null}`)
+    _ = school.ida.patch("/phrases/{school.teach(out_twice).id}", `{"reply":null}`)
     expect refusal("update card set answer = 'Over' where id = 1").contains("card_keeps_its_past")
     expect refusal("update card set kind = 'reply' where id = 1").contains("card_keeps_its_past")
     expect refusal("update card set retired_by = null").contains("card_keeps_its_past")
@@ -141,8 +142,8 @@ const recorded: Sql = """
 test "the database refuses a schedule that's wrong, stale, missing or left on a retired card" {
   with_server(() => {
     school = new_school()
-    _ = scene.answer(school.ann.client, school.teach(roger).card("meaning"), "Out")
-    if each(false, true) { expect school.split(1, [roger, over]).status() == 200 }
+    _ = scene.answer(school.ann.client, school.teach(out_twice).card("meaning"), "Out")
+    if each(false, true) { expect school.split(1, [out_twice, over]).status() == 200 }
     card = school.ann.client.get("/cards").int_at("items.0.id")
 
     expect breaks_a_schedule("update schedule set level = 2")

@@ -2,14 +2,11 @@ import keys
 import tasks
 import server/scenarios { day, move_clock }
 import server/test_db
-import ./scene { answer, card_in, marks, new_school, with_server }
-import ./wordings { bare_hold }
+import ./scene { Rewording, answer, card_in, marks, new_school, with_server }
+import ./wordings { bare_hold, line_up, taxiing, with_meaning }
 
 with scenarios
 with Keys, KeyChecks = scene.server_keys()
-
-const line_up: Str =
-  `{"text":"Line up and wait","meaning":"Enter the runway","missing_word":"wait","reply":"Wilco"}`
 
 test "a fix to case, punctuation or the prompt keeps every history" {
   with_server(() => {
@@ -144,18 +141,19 @@ test "a merge needs distinct, current phrases, and they then point to their repl
   })
 }
 
-const hold: Str = `{"text":"Hold","meaning":"Stop, or circle","reply":"Holding"}`
-const hold_on_ground: Str = `{"text":"Hold","context":"Taxiing","meaning":"Stop","reply":"Holding"}`
-const hold_in_air: Str = `{"text":"Hold","context":"Flying","meaning":"Circle","reply":"holding!"}`
+const stop_or_circle: Str = `{"text":"Hold","meaning":"Stop, or circle","reply":"Holding"}`
+
+const flying_with_marks: Str =
+  `{"text":"Hold","context":"Flying","meaning":"Circle","reply":"holding!"}`
 
 test "each part of a split has the histories that still apply, and they then grow apart" {
   with_server(() => {
     school = new_school()
-    (ann, whole) = (school.ann.client, school.teach(hold))
+    (ann, whole) = (school.ann.client, school.teach(stop_or_circle))
     _ = answer(ann, whole.card("meaning"), "Stop or circle")
     _ = answer(ann, whole.card("reply"), "Holding")
 
-    parts = school.split(whole.id, [hold_on_ground, hold_in_air])
+    parts = school.split(whole.id, [taxiing, flying_with_marks])
     (ground, air) = (parts.json_at("phrases.0"), parts.json_at("phrases.1"))
     expect parts.json_at("ended_card_ids") == "[{whole.card("meaning")}]"
     expect school.ida.get("/phrases?deck_id={whole.deck}").int_at("items.size") == 2
@@ -174,8 +172,8 @@ test "each part of a split has the histories that still apply, and they then gro
 test "an answer to a split card reschedules a part that's out of the deck for now" {
   with_server(() => {
     school = new_school()
-    (ann, whole) = (school.ann.client, school.teach(hold))
-    parts = school.split(whole.id, [hold_on_ground, hold_in_air])
+    (ann, whole) = (school.ann.client, school.teach(stop_or_circle))
+    parts = school.split(whole.id, [taxiing, flying_with_marks])
     place = "/decks/{whole.deck}/phrases/{parts.int_at("phrases.1.id")}"
     _ = school.ida.delete(place)
     expect answer(ann, whole.card("reply"), "Holding").int_at("schedules.size") == 1
@@ -190,13 +188,14 @@ test "an answer to a split card reschedules a part that's out of the deck for no
 test "merging the parts of a split doesn't repeat the reviews that they share" {
   with_server(() => {
     school = new_school()
-    (ann, whole) = (school.ann.client, school.teach(hold))
+    (ann, whole) = (school.ann.client, school.teach(stop_or_circle))
     _ = answer(ann, whole.card("reply"), "Holding")
-    parts = school.split(whole.id, [hold_on_ground, hold_in_air])
+    parts = school.split(whole.id, [taxiing, flying_with_marks])
     _ = answer(ann, card_in(parts.json_at("phrases.1"), "reply"), "No idea")
     _ = answer(ann, card_in(parts.json_at("phrases.0"), "reply"), "Holding")
 
-    merged = school.merge([parts.int_at("phrases.0.id"), parts.int_at("phrases.1.id")], hold)
+    merged =
+      school.merge([parts.int_at("phrases.0.id"), parts.int_at("phrases.1.id")], stop_or_circle)
     expect merged.json_at("phrases.0.deck_ids") == "[{whole.deck}]"
     expect marks(ann, card_in(merged.json_at("phrases.0"), "reply")) == [true, false, true]
   })
@@ -205,14 +204,16 @@ test "merging the parts of a split doesn't repeat the reviews that they share" {
 test "a split needs parts that can be told apart, and is all or nothing" {
   with_server(() => {
     school = new_school()
-    whole = school.teach(hold)
+    whole = school.teach(stop_or_circle)
     _ = answer(school.ann.client, whole.card("reply"), "Holding")
     listed = school.ann.client.get("/cards").body
-    expect school.split(whole.id, [hold_in_air]).status() == 400
-    expect school.split(whole.id, [hold, `{"text":"HOLD!","meaning":"Wait"}`]).status() == 400
-    expect school.split(whole.id, [hold, `{"text":"a","meaning":"b","missing_word":"c"}`]).status()
+    expect school.split(whole.id, [flying_with_marks]).status() == 400
+    expect school.split(whole.id, [stop_or_circle, `{"text":"HOLD!","meaning":"Wait"}`]).status()
       == 400
-    expect school.split(99, [hold_on_ground, hold_in_air]).status() == 404
+    expect school.split(whole.id, [stop_or_circle, `{"text":"a","meaning":"b","missing_word":"c"}`])
+        .status()
+      == 400
+    expect school.split(99, [taxiing, flying_with_marks]).status() == 404
     expect school.ann.client.get("/cards").body == listed
   })
 }
@@ -238,7 +239,7 @@ test "a part's context isn't taken for the end of its text" {
       `{"text":"Hold position","meaning":"Stop"}`,
       `{"text":"Hold","context":"Position","meaning":"Where to circle"}`,
     ]
-    expect school.split(school.teach(hold).id, parts).status() == 200
+    expect school.split(school.teach(stop_or_circle).id, parts).status() == 200
   })
 }
 
@@ -255,7 +256,7 @@ test "with no missing words, a split is refused just if two parts share their te
           json.object().put("text", text).put("context", context).put("meaning", "Stop").finish()
         })
 
-        id = school.ida.post("/phrases", hold).int_at("id")
+        id = school.ida.post("/phrases", stop_or_circle).int_at("id")
         expect school.split(id, [parts[0], parts[1]]).status()
           == if first == second { 400 } else { 200 }
       }
@@ -293,7 +294,7 @@ test "a split whose missing-word cards would look alike is refused, and changes 
     expect refused.status() == 400 and refused.text_at("code") == "parts_alike"
     expect refused.text_at("error").contains("a context would tell them apart")
     expect ida.get("/phrases/{whole.id}").body == shown and ann.get("/cards").body == listed
-    expect ida.get("/classes/{school.class}/revisits").json_at("items") == "[]"
+    expect school.revisits().json_at("items") == "[]"
   })
 }
 
@@ -357,25 +358,9 @@ test "cards that look alike don't hide another reason to refuse a split" {
     expect school.split(99, [left, right]).status() == 404
     expect school.split(whole.id, [left, right, turn("Fly", "straight")]).text_at("code")
       == "word_not_in_text"
-    _ = school.split(whole.id, [hold_on_ground, hold_in_air])
+    _ = school.split(whole.id, [taxiing, flying_with_marks])
     expect school.split(whole.id, [left, right]).status() == 409
   })
-}
-
-fn meaning_of(meaning: Str) -> Text {
-  json.object().put("text", "Piece").put("meaning", meaning).finish()
-}
-
-type Rewording = fix | merge | split
-
-// Gives a phrase this meaning by an edit of this kind.
-fn reword_by(school: scene.School, kind: Rewording, id: Int, meaning: Str) -> scenarios.Reply {
-  wording = meaning_of(meaning)
-  match kind {
-    :fix => school.ida.patch("/phrases/{id}", wording)
-    :merge => school.merge([school.ida.post("/phrases", hold).int_at("id"), id], wording)
-    :split => school.split(id, [wording, hold])
-  }
 }
 
 test "small edits don't carry a history to another answer" {
@@ -383,16 +368,16 @@ test "small edits don't carry a history to another answer" {
   with_server(() => {
     school = new_school()
     for (meaning, is_kept) in [("apart", false), ("A part!", true)] {
-      (ann, taught) = (school.ann.client, school.teach(meaning_of("a part")))
+      (ann, taught) = (school.ann.client, school.teach(with_meaning("a part")))
       _ = answer(ann, taught.card("meaning"), "a part")
       var id = taught.id
       for (kind, between) in [(second, "a-part"), (Rewording.fix, "A-part")] {
-        edited = reword_by(school, kind, id, between)
+        edited = school.reword_by(kind, id, between)
         expect marks(ann, edited.int_at("phrases.0.cards.0.id")) == [true]
         id = edited.int_at("phrases.0.id")
       }
 
-      card = reword_by(school, last, id, meaning).int_at("phrases.0.cards.0.id")
+      card = school.reword_by(last, id, meaning).int_at("phrases.0.cards.0.id")
       expect marks(ann, card).size == if is_kept { 1 } else { 0 }
       expect school.ida.get("/lessons/{taught.lesson}/untaught-cards").contains(meaning)
         == not is_kept
@@ -422,12 +407,12 @@ test "an answer that races a merge is in the merged history and its schedule" {
 test "of two edits that replace one phrase at once, only one is made" {
   with_server(() => {
     school = new_school()
-    (a, b) = (school.teach(hold), school.teach(say_again))
+    (a, b) = (school.teach(stop_or_circle), school.teach(say_again))
     statuses = simulate(
       only: [],
       () => tasks.all(
-        () => school.merge([a.id, b.id], hold).status(),
-        () => school.split(a.id, [hold_on_ground, hold_in_air]).status(),
+        () => school.merge([a.id, b.id], stop_or_circle).status(),
+        () => school.split(a.id, [taxiing, flying_with_marks]).status(),
       ),
     )
     expect statuses == (200, 409) or statuses == (409, 200)
@@ -437,11 +422,11 @@ test "of two edits that replace one phrase at once, only one is made" {
 test "a deck that gains a phrase as it's split never keeps the old one" {
   with_server(() => {
     school = new_school()
-    (whole, deck) = (school.teach(hold), scene.new_deck(school.ida, []))
+    (whole, deck) = (school.teach(stop_or_circle), scene.new_deck(school.ida, []))
     (_, included) = simulate(
       only: [],
       () => tasks.all(
-        () => school.split(whole.id, [hold_on_ground, hold_in_air]),
+        () => school.split(whole.id, [taxiing, flying_with_marks]),
         () => school.ida.put("/decks/{deck}/phrases/{whole.id}", ""),
       ),
     )

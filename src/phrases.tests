@@ -2,12 +2,10 @@ import json
 import keys
 import server/scenarios
 import ./scene { add_person, with_server }
+import ./wordings { line_up, roger }
 
 with scenarios
 with Keys, KeyChecks = scene.server_keys()
-
-const line_up: Str =
-  `{"text":"Line up and wait","meaning":"Enter the runway","missing_word":"wait","reply":"Wilco"}`
 
 test "a phrase is saved with its cards, and found by its text" {
   with_server(() => {
@@ -18,7 +16,7 @@ test "a phrase is saved with its cards, and found by its text" {
     expect ida.get("/phrases/{added.int_at("id")}").body == added.body
     expect ida.get("/phrases/99").status() == 404
 
-    expect ida.post("/phrases", `{"text":"Roger","meaning":"Received"}`).int_at("cards.size") == 1
+    expect ida.post("/phrases", roger).int_at("cards.size") == 1
     expect ida.get("/phrases").int_at("items.size") == 2
     expect ida.get("/phrases?search=LINE").json_at("items") == "[{added.body}]"
     expect ida.get("/phrases?search=%25").int_at("items.size") == 0

@@ -7,6 +7,7 @@ import server/scenarios { Reply, TestClient, as_user }
 import server/test_db
 import ./database
 import ./main
+import ./wordings { hold, with_meaning }
 
 const admin_token: Str = "the admin's token for tests"
 
@@ -102,6 +103,26 @@ pub fn School.split(self, id: Int, into: [Str]) -> Reply {
 }
 
 pub fn School.undo(self, edit_id: Int) -> Reply { @ida.post("/edits/{edit_id}/undo", "") }
+
+pub type Rewording = fix | merge | split
+
+// Gives a phrase this meaning by an edit of this kind. It's the first phrase in the reply.
+pub fn School.reword_by(self, kind: Rewording, id: Int, meaning: Str) -> Reply {
+  wording = with_meaning(meaning)
+  match kind {
+    :fix => @ida.patch("/phrases/{id}", wording)
+    :merge => @merge([id, @ida.post("/phrases", hold).int_at("id")], wording)
+    :split => @split(id, [wording, hold])
+  }
+}
+
+pub fn School.revisits(self) -> Reply { @ida.get("/classes/{@class}/revisits") }
+
+pub fn ids_in(page: Reply) -> List<Int> {
+  json.parse(page.body).at("items").items().map(item => item.at("id").int())
+}
+
+pub fn School.revisit_ids(self) -> List<Int> { ids_in(@revisits()) }
 
 // Returns one card as `GET /cards` shows it to the trainee.
 pub fn listed_card(trainee: TestClient, card_id: Int) -> json.Doc {

@@ -4,14 +4,10 @@ import keys
 import tasks
 import server/scenarios { Reply, TestClient }
 import ./scene { School, answer, card_in, marks, new_deck, new_school, with_server }
-import ./wordings { bare_hold }
+import ./wordings { bare_hold, flying, hold, taxiing }
 
 with scenarios
 with Keys, KeyChecks = scene.server_keys()
-
-const hold: Str = `{"text":"Hold","meaning":"Stop","reply":"Holding"}`
-const taxiing: Str = `{"text":"Hold","context":"Taxiing","meaning":"Stop","reply":"Holding"}`
-const flying: Str = `{"text":"Hold","context":"Flying","meaning":"Circle","reply":"Holding"}`
 
 // Adds this JSON to a wording, as its `deck_ids`.
 fn in_decks(wording: Str, deck_ids: Str?) -> Text {

@@ -3,12 +3,10 @@ import keys
 import tasks
 import server/scenarios { day, move_clock }
 import ./scene { add_person, answer, listed_card, new_class, new_deck, new_school, with_server }
-import ./wordings { bare_hold }
+import ./wordings { bare_hold, roger }
 
 with scenarios
 with Keys, KeyChecks = scene.server_keys()
-
-const roger: Str = `{"text":"Roger","meaning":"Message received"}`
 
 test "a trainee has the cards of the lessons that their class has been taught" {
   with_server(() => {
@@ -40,17 +38,17 @@ test "an answer is marked, and sets the next review" {
     (ann, card) = (school.ann.client, school.teach(roger).card("meaning"))
     expect ann.get("/cards?due=true").int_at("items.size") == 1
 
-    right = answer(ann, card, "message received!")
+    right = answer(ann, card, "received!")
     expect right.json_at("review.is_correct") == "true"
     expect right.is_time_near("schedules.0.due_at", day)
     expect ann.get("/cards?due=true").int_at("items.size") == 0
 
     move_clock(day)
     expect ann.get("/cards?due=true").int_at("items.size") == 1
-    expect answer(ann, card, "Message received").is_time_near("schedules.0.due_at", day * 2)
+    expect answer(ann, card, "Received").is_time_near("schedules.0.due_at", day * 2)
 
     wrong = answer(ann, card, "")
-    expect wrong.text_at("expected_answer") == "Message received"
+    expect wrong.text_at("expected_answer") == "Received"
     expect wrong.is_time_near("schedules.0.due_at", 10m)
     expect scene.marks(ann, card) == [true, true, false]
   })
@@ -65,7 +63,7 @@ test "a phrase that was pasted with invisible characters can be answered, and ti
     _ = answer(ann, taught.card("meaning"), "Distress")
     _ = school.ida.patch("/phrases/{taught.id}", `{"meaning":"Distress"}`)
     expect scene.marks(ann, taught.card("meaning")) == [true]
-    expect school.ida.get("/classes/{school.class}/revisits").json_at("items") == "[]"
+    expect school.revisits().json_at("items") == "[]"
     expect taught.shown.text_at("cards.1.prompt") == "____ ____"
   })
 }
@@ -113,7 +111,7 @@ test "cards are listed soonest first, and then those that are new" {
     school = new_school()
     ann = school.ann.client
     ids = [0, 1, 2, 3].map(_ => school.teach(roger).card("meaning"))
-    _ = answer(ann, ids[1], "Message received")
+    _ = answer(ann, ids[1], "Received")
     _ = answer(ann, ids[2], "No idea")
     var page = ann.get("/cards?limit=1")
     for id in [ids[2], ids[1], ids[0]] {
@@ -136,7 +134,7 @@ test "a card has one schedule, however many decks and classes include it" {
       )
     }
 
-    _ = answer(ann, taught.card("meaning"), "Message received")
+    _ = answer(ann, taught.card("meaning"), "Received")
     listed = ann.get("/cards")
     expect listed.int_at("items.size") == 1 and listed.int_at("items.0.level") == 1
   })
@@ -146,7 +144,7 @@ test "a trainee's answers at the same time all count" {
   with_server(() => {
     school = new_school()
     (ann, card) = (school.ann.client, school.teach(roger).card("meaning"))
-    typed = ["No idea", "Message received"]
+    typed = ["No idea", "Received"]
     statuses =
       simulate(only: [], () => tasks.map_index(2, i => answer(ann, card, typed[i]).status()))
     expect statuses == [201, 201] and scene.marks(ann, card).size == 2

@@ -2,14 +2,13 @@ import json
 import keys
 import tasks
 import server/scenarios { Reply, TestClient }
-import ./scene { School, answer, card_in, listed_card, marks, new_school, with_server }
+import ./scene { Rewording, School, answer, card_in, listed_card, marks, new_school, with_server }
+import ./wordings { flying, hold, taxiing, with_meaning }
 
 with scenarios
 with Keys, KeyChecks = scene.server_keys()
 
 fn School.undo_of(self, edited: Reply) -> Reply { @undo(edited.int_at("edit.id")) }
-
-fn School.revisits(self) -> Reply { @ida.get("/classes/{@class}/revisits") }
 
 fn is_refused(reply: Reply, code: Str) -> Bool {
   reply.status() == 409 and reply.text_at("code") == code
@@ -186,10 +185,6 @@ test "a late answer to one duplicate comes back with that one alone" {
   })
 }
 
-const hold: Str = `{"text":"Hold","meaning":"Stop","reply":"Holding"}`
-const taxiing: Str = `{"text":"Hold","context":"Taxiing","meaning":"Stop","reply":"Holding"}`
-const flying: Str = `{"text":"Hold","context":"Flying","meaning":"Circle","reply":"Holding"}`
-
 test "undoing a split brings together the answers to the parts that carried a card on" {
   with_server(() => {
     school = new_school()
@@ -244,19 +239,18 @@ test "a phrase that comes back still replaces the one that it was split from" {
   })
 }
 
-fn meaning_of(meaning: Str) -> Text {
-  json.object().put("text", "Depart").put("meaning", meaning).finish()
-}
-
 test "a merge can be undone once the fix that followed it has been" {
   with_server(() => {
     school = new_school()
-    (ann, a, b) =
-      (school.ann.client, school.teach(meaning_of("take off")), school.teach(meaning_of("takeoff")))
+    (ann, a, b) = (
+      school.ann.client,
+      school.teach(with_meaning("take off")),
+      school.teach(with_meaning("takeoff")),
+    )
     _ = answer(ann, a.card("meaning"), "take off")
     _ = answer(ann, b.card("meaning"), "takeoff")
-    merged = school.merge([a.id, b.id], meaning_of("take-off"))
-    fixed = school.ida.patch("/phrases/{merged.int_at("phrases.0.id")}", meaning_of("takeoff"))
+    merged = school.merge([a.id, b.id], with_meaning("take-off"))
+    fixed = school.ida.patch("/phrases/{merged.int_at("phrases.0.id")}", with_meaning("takeoff"))
     expect review_ids(ann, meaning_card(fixed)).is_empty()
 
     expect is_refused(school.undo_of(merged), "edited_since")
@@ -274,23 +268,12 @@ test "a merge can be undone once the fix that followed it has been" {
 
 // ## Answers that drift
 
-type Rewording = fix | merge | split
-
-// The phrase that has this meaning is the first in the reply.
-fn School.reword_by(self, kind: Rewording, id: Int, meaning: Str) -> Reply {
-  match kind {
-    :fix => @ida.patch("/phrases/{id}", meaning_of(meaning))
-    :merge => @merge([id, @ida.post("/phrases", hold).int_at("id")], meaning_of(meaning))
-    :split => @split(id, [meaning_of(meaning), hold])
-  }
-}
-
 test "a review that an undo keeps never goes on to count toward another answer" {
   (first, second) = (each(Rewording.all), each(Rewording.all))
   with_server(() => {
     school = new_school()
     for (meaning, kept) in [("a part", 0), ("Apart!", 1)] {
-      (ann, taught) = (school.ann.client, school.teach(meaning_of("a-part")))
+      (ann, taught) = (school.ann.client, school.teach(with_meaning("a-part")))
 
       // "apart" is only the answer in between two edits.
       outer = school.reword_by(first, taught.id, "A-part")
@@ -311,7 +294,7 @@ test "an undo doesn't forget the answer that it took away" {
   with_server(() => {
     school = new_school()
     for (was_undone, kept) in [(false, 1), (true, 0)] {
-      (ann, taught) = (school.ann.client, school.teach(meaning_of("take-off")))
+      (ann, taught) = (school.ann.client, school.teach(with_meaning("take-off")))
       _ = answer(ann, taught.card("meaning"), "take-off")
       if was_undone {
         expect school.undo_of(school.reword_by(kind, taught.id, "takeoff")).status() == 200
@@ -327,10 +310,10 @@ test "a card that comes back remembers its own earlier answers, and not a duplic
   with_server(() => {
     school = new_school()
     (ann, a, b) =
-      (school.ann.client, school.teach(meaning_of(own)), school.teach(meaning_of(duplicate)))
+      (school.ann.client, school.teach(with_meaning(own)), school.teach(with_meaning(duplicate)))
     _ = answer(ann, a.card("meaning"), own)
     _ = school.reword_by(:fix, a.id, "a-part")
-    _ = school.undo_of(school.merge([a.id, b.id], meaning_of("a-part")))
+    _ = school.undo_of(school.merge([a.id, b.id], with_meaning("a-part")))
     expect marks(ann, meaning_card(school.reword_by(:fix, a.id, "a part"))).size == kept
   })
 }
@@ -341,7 +324,7 @@ test "answers that race an undo are each in the history once, and in its schedul
   kind = each(Rewording.all)
   with_server(() => {
     school = new_school()
-    (ann, taught) = (school.ann.client, school.teach(meaning_of("Go")))
+    (ann, taught) = (school.ann.client, school.teach(with_meaning("Go")))
     edited = school.reword_by(kind, taught.id, "GO!")
     (undone, old_card, new_card) = simulate(
       only: [],

@@ -34,6 +34,23 @@ def sql(statements):
     return subprocess.run(command, check=True, stdout=subprocess.PIPE, text=True).stdout.strip()
 
 
+OWN_SOURCES = "insert into card_source select id, id from card on conflict do nothing"
+
+
+# Returns the SQL that adds phrases "Hold 1", "Hold 2" and so on, each with three cards.
+def insert_phrases(count):
+    return f"""
+        with added as (
+          insert into phrase (text, meaning, missing_word, reply)
+            select 'Hold ' || n, 'Stop', 'Hold', 'Holding' from generate_series(1, {count}) n
+            returning *)
+        insert into card (phrase_id, kind, prompt, answer)
+          select id, kind, text, answer from added, lateral (
+            values ('meaning', meaning), ('missing_word', missing_word), ('reply', reply)) c (kind, answer)
+          order by id, kind;
+        {OWN_SOURCES}"""
+
+
 def wait_until_up():
     for _ in range(300):
         try:

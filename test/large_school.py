@@ -5,7 +5,7 @@ import os
 import threading
 import time
 
-from harness import ADMIN, call, running_server, sql, timed
+from harness import ADMIN, call, insert_phrases, running_server, sql, timed
 
 TRAINEES, REVIEWS_EACH = int(os.environ.get("TRAINEES", 1000)), int(os.environ.get("REVIEWS_EACH", 10))
 PHRASES, ANSWERING = 3000, 8
@@ -18,13 +18,7 @@ def fill():
         insert into account (name, role) select 'trainee', 'trainee' from generate_series(1, {TRAINEES});
         insert into class (name) values ('Everyone');
         insert into enrollment select 1, id from account where role = 'trainee';
-        insert into phrase (text, meaning, missing_word, reply)
-          select 'Hold ' || n, 'Stop', 'Hold', 'Holding' from generate_series(1, {PHRASES}) n;
-        insert into card (phrase_id, kind, prompt, answer)
-          select id, kind, text, answer from phrase, lateral (
-            values ('meaning', meaning), ('missing_word', missing_word), ('reply', reply)) c (kind, answer)
-          order by id, kind;
-        insert into card_source select id, id from card;
+        {insert_phrases(PHRASES)};
         insert into deck (name) select 'Deck' from generate_series(0, {PHRASES} / 30);
         insert into deck_phrase select 1, id from phrase union all select 2 + id % ({PHRASES} / 30), id from phrase;
         insert into lesson (class_id, deck_id, title) select 1, id, 'Lesson' from deck order by id;

@@ -3,7 +3,7 @@
 import contextlib
 import time
 
-from harness import ADMIN, call, running_server, sql
+from harness import ADMIN, OWN_SOURCES, call, insert_phrases, running_server, sql
 
 
 # Runs the server on an empty database, where Postgres has no statistics and gathers none.
@@ -24,20 +24,10 @@ def sql_without_checks(statements):
     sql(f"{triggers('disable')} {statements}; {triggers('enable')}")
 
 
-OWN_SOURCES = "insert into card_source select id, id from card on conflict do nothing"
-
-
-# Each has three cards. Returns a condition on their ids.
+# Returns a condition on their ids.
 def add_phrases(count):
     first = int(sql("select count(*) + 1 from phrase"))
-    sql_without_checks(f"""
-        insert into phrase (text, meaning, missing_word, reply)
-          select 'Hold ' || n, 'Stop', 'Hold', 'Holding' from generate_series(1, {count}) n;
-        insert into card (phrase_id, kind, prompt, answer)
-          select id, kind, text, answer from phrase, lateral (
-            values ('meaning', meaning), ('missing_word', missing_word), ('reply', reply)) c (kind, answer)
-          where id >= {first} order by id, kind;
-        {OWN_SOURCES}""")
+    sql_without_checks(insert_phrases(count))
     return f"between {first} and {first + count - 1}"
 
 

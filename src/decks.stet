@@ -9,7 +9,7 @@ import server/row_ids { Id }
 import server/verbs { Verbs }
 import ./access { Decks, Editor, Instructor }
 import ./inputs { Name, Paging }
-import ./phrases
+import ./phrases { InDeck }
 
 pub fn add_routes(edit router: http.Router<Text>) {
   router.read("GET /decks", list_decks)
@@ -61,4 +61,18 @@ fn remove_phrase(editor: Editor, edit tx: Tx, id: Int, phrase_id: Int) {
   tx.must_change(
     "delete from {editor.deck_phrases()} where deck_id = {id} and phrase_id = {phrase_id}"
   )
+}
+
+// ## For edits
+
+pub fn put_in_decks(editor: Editor, edit tx: Tx, phrase_id: Int, deck_ids: [Int]) {
+  _ = tx.insert_all(editor.deck_phrases(), deck_ids.map(deck_id => InDeck { deck_id, phrase_id }))
+}
+
+// Returns the decks that had any of these phrases.
+pub fn take_out_of_decks(editor: Editor, edit tx: Tx, ids: [Int]) -> List<Int> {
+  places = editor.deck_phrases()
+  deck_ids = tx.all<Int>("select distinct deck_id from {places} where phrase_id = any({ids})")
+  tx.execute("delete from {places} where phrase_id = any({ids})")
+  deck_ids
 }

@@ -5,15 +5,27 @@ import json { Json }
 import sql { Row }
 import server/db { Page, Tx }
 import server/http
+import server/row
 import server/verbs { Verbs }
 import ./access { Editor, Instructor }
 import ./cards { Wording }
-import ./edits { Edit }
 import ./inputs { Paging }
 
 pub fn add_routes(edit router: http.Router<Text>) {
   router.query("GET /edits", list_edits)
   router.query("GET /edits/:id", show)
+}
+
+pub type EditKind = fix | merge | split | undo
+pub EditKind is Json
+pub EditKind is Row
+
+pub data Edit is Json, Row {
+  id: Int,
+  kind: EditKind,
+  instructor_id: Int,
+  made_at: Moment,
+  undoes: Int?,
 }
 
 pub type Side = before | after
@@ -28,8 +40,36 @@ pub data Snapshot is Row {
   deck_ids: Set<Int>,
 }
 
-// Records these phrases as they are now.
-pub fn take_snapshots(editor: Editor, edit tx: Tx, made: Edit, side: Side, phrase_ids: [Int]) {
+// ## Recording
+
+// Begins an edit that takes these phrases. It records them and their cards, before they're changed.
+pub fn record_before(
+  editor: Editor,
+  edit tx: Tx,
+  kind: EditKind,
+  phrase_ids: [Int],
+  undoes: Int? = none,
+) -> Edit {
+  made = row.required(tx.execute_one<Edit>("""
+    insert into {editor.edits()} (kind, instructor_id, made_at, undoes)
+    values ({kind}, {access.account_id(editor.instructor.id)}, now(), {undoes})
+    returning *
+    """))
+  take_snapshots(editor, edit tx, made, :before, phrase_ids)
+  tx.execute("""
+    insert into {editor.edit_cards()} (edit_id, card_id, prompt, answer)
+    select {made.id}, id, prompt, answer from {editor.cards()}
+    where phrase_id = any({phrase_ids}) and retired_by is null
+    """)
+  made
+}
+
+// Records the phrases that an edit has left.
+pub fn record_after(editor: Editor, edit tx: Tx, made: Edit, phrase_ids: [Int]) {
+  take_snapshots(editor, edit tx, made, :after, phrase_ids)
+}
+
+fn take_snapshots(editor: Editor, edit tx: Tx, made: Edit, side: Side, phrase_ids: [Int]) {
   for phrase_id in phrase_ids {
     tx.execute("""
       insert into {editor.edit_phrases()}
@@ -40,6 +80,8 @@ pub fn take_snapshots(editor: Editor, edit tx: Tx, made: Edit, side: Side, phras
       """)
   }
 }
+
+// ## Reading
 
 // An edit that an earlier release stored has none.
 pub fn snapshots(

@@ -12,6 +12,7 @@ import ./access { Cards, Editor, Instructor, Phrases }
 import ./answers
 import ./cards { Card, Kind, Wording }
 import ./inputs { Paging }
+import ./survival { OldCard }
 
 pub fn add_routes(edit router: http.Router<Text>) {
   router.query("GET /phrases", list_phrases)
@@ -80,6 +81,10 @@ pub fn reword(editor: Editor, edit tx: Tx, id: Int, wording: Wording) {
     """)
 }
 
+pub fn retire(editor: Editor, edit tx: Tx, ids: [Int], edit_id: Int) {
+  tx.execute("update {editor.phrases()} set retired_by = {edit_id} where id = any({ids})")
+}
+
 pub fn insert_card(
   editor: Editor,
   edit tx: Tx,
@@ -105,6 +110,19 @@ pub fn reword_card(editor: Editor, edit tx: Tx, id: Int, card: Card, earlier_ans
     update {editor.cards()} set prompt = {card.prompt}, answer = {card.answer},
       earlier_answers = {earlier_answers}::text[]
     where id = {id}
+    """)
+}
+
+// A retired card keeps its reviews.
+pub fn retire_cards(editor: Editor, edit tx: Tx, ids: [Int], edit_id: Int) {
+  tx.execute("update {editor.cards()} set retired_by = {edit_id} where id = any({ids})")
+}
+
+// Returns these phrases' current cards, for an edit that's about to change them.
+pub fn old_cards(editor: Editor, edit tx: Tx, phrase_ids: [Int]) -> List<OldCard> {
+  tx.all<OldCard>("""
+    select * from {editor.cards()} where phrase_id = any({phrase_ids}) and retired_by is null
+    order by phrase_id, kind
     """)
 }
 

@@ -1,4 +1,5 @@
-// Reads trainees' histories, and keeps their stored schedules equal to what those give.
+// Reads trainees' histories, passes them on to new cards, and keeps the stored schedules equal to
+// what those give.
 import sql { Everyone, Row, Writable }
 import server/db { Tx }
 import ./access { Editor, Histories, Schedules }
@@ -81,7 +82,7 @@ pub fn recalculate_for_everyone(editor: Editor, edit tx: Tx, card_ids: [Int]) {
   }
 }
 
-pub fn copy_schedules(editor: Editor, edit tx: Tx, from_card_id: Int, to_card_id: Int) {
+fn copy_schedules(editor: Editor, edit tx: Tx, from_card_id: Int, to_card_id: Int) {
   stored = editor.schedules()
   originals = tx.all<StoredSchedule>("select * from {stored} where card_id = {from_card_id}")
   _ = tx.insert_all(stored, originals.map(each => StoredSchedule { ..each, card_id: to_card_id }))
@@ -89,4 +90,28 @@ pub fn copy_schedules(editor: Editor, edit tx: Tx, from_card_id: Int, to_card_id
 
 pub fn drop_schedules(editor: Editor, edit tx: Tx, card_ids: [Int]) {
   tx.execute("delete from {editor.schedules()} where card_id = any({card_ids})")
+}
+
+data CardSource is Row { card_id: Int, source_id: Int }
+
+pub fn add_sources(editor: Editor, edit tx: Tx, card_id: Int, source_ids: [Int]) {
+  _ = tx.insert_all(
+    editor.card_sources(),
+    source_ids.map(source_id => CardSource { card_id, source_id }),
+  )
+}
+
+// Gives a new card these cards' histories. Cards that came from one split share a source, which a
+// merge of them has to take only once.
+pub fn inherit(editor: Editor, edit tx: Tx, card_id: Int, from_card_ids: [Int]) {
+  source_ids = sources_of(edit tx, editor.histories(), from_card_ids)
+  add_sources(editor, edit tx, card_id, source_ids)
+
+  // With one predecessor the histories are the same, and so are the schedules. Copying them keeps a
+  // large split from holding up every trainee for seconds.
+  if from_card_ids is [only] {
+    copy_schedules(editor, edit tx, only, card_id)
+  } else {
+    recalculate_for_everyone(editor, edit tx, [card_id])
+  }
 }

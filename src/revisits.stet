@@ -9,7 +9,7 @@ import server/http
 import server/verbs { Verbs }
 import ./access { Editor, Instructor }
 import ./classes { Lesson }
-import ./edits { Edit }
+import ./edit_log { Edit }
 import ./inputs { Paging }
 import ./phrases { StoredCard }
 

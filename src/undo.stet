@@ -7,8 +7,9 @@ import server/http
 import server/verbs { Verbs }
 import ./access { Editor }
 import ./cards { Card }
-import ./edit_log { Snapshot }
-import ./edits { Descent, Edit, Outcome }
+import ./decks
+import ./edit_log { Edit, Snapshot }
+import ./outcomes { Descent, Outcome }
 import ./phrases { InDeck }
 import ./progress
 import ./survival { OldCard }
@@ -35,8 +36,8 @@ fn undo(editor: Editor, edit tx: Tx, id: Int) -> Outcome {
     fail error.conflict("edit {last} has to be undone first", code: "edited_since")
   }
 
-  taken = edits.old_cards(editor, edit tx, after_ids)
-  made = edits.record(editor, edit tx, :undo, after_ids, undoes: id)
+  taken = phrases.old_cards(editor, edit tx, after_ids)
+  made = edit_log.record_before(editor, edit tx, :undo, after_ids, undoes: id)
   if undone.kind == :fix {
     phrases.reword(editor, edit tx, before[0].phrase_id, before[0].wording)
   } else {
@@ -44,7 +45,7 @@ fn undo(editor: Editor, edit tx: Tx, id: Int) -> Outcome {
   }
 
   histories = restore_cards(editor, edit tx, made, id, taken)
-  edits.finish(editor, edit tx, made, before.map(each => each.phrase_id), taken, histories)
+  outcomes.finish(editor, edit tx, made, before.map(each => each.phrase_id), taken, histories)
 }
 
 fn is_undone(editor: Editor, edit tx: Tx, id: Int) -> Bool {
@@ -70,10 +71,10 @@ fn restore_phrases(editor: Editor, edit tx: Tx, made: Edit, before: [Snapshot], 
   before_ids = before.map(phrase => phrase.phrase_id)
   after_ids = after.map(phrase => phrase.phrase_id)
   tx.execute("update {editor.phrases()} set retired_by = null where id = any({before_ids})")
-  tx.execute("update {editor.phrases()} set retired_by = {made.id} where id = any({after_ids})")
+  phrases.retire(editor, edit tx, after_ids, made.id)
 
   now = edit_log.snapshots(editor.instructor, edit tx, [made.id], :before)
-  var deck_ids = Set.of(edits.take_out_of_decks(editor, edit tx, after_ids))
+  var deck_ids = Set.of(decks.take_out_of_decks(editor, edit tx, after_ids))
   for phrase in before { deck_ids.add_all(phrase.deck_ids) }
   places = deck_ids.keys()
     .filter(deck_id => gets_any_back(deck_id, before, after, now))
@@ -167,8 +168,9 @@ fn restore_cards(
   retired = taken.filter(
     card => not originals.any(original => original.has_survived and original.card.kind == card.kind)
   )
-  edits.retire(editor, edit tx, made, retired)
-  progress.drop_schedules(editor, edit tx, retired.map(card => card.id))
+  retired_ids = retired.map(card => card.id)
+  phrases.retire_cards(editor, edit tx, retired_ids, made.id)
+  progress.drop_schedules(editor, edit tx, retired_ids)
 
   histories = originals.map(original => if original.has_survived {
     reword_back(editor, edit tx, original, taken)
@@ -231,7 +233,7 @@ fn bring_back(
 
   carrier_ids = carriers.map(card => card.id)
   source_ids = progress.sources_of(edit tx, editor.histories(), [original.id]) + carrier_ids
-  edits.add_sources(editor, edit tx, card_id, source_ids)
+  progress.add_sources(editor, edit tx, card_id, source_ids)
   Descent {
     card_id,
     from_card_ids: [original.id] + carrier_ids.filter(id => taken.any(card => card.id == id)),

@@ -13,7 +13,7 @@ import ./cards { Wording }
 import ./decks
 import ./edit_log { EditKind }
 import ./outcomes { Descent, Outcome }
-import ./phrases
+import ./phrases { Phrase }
 import ./progress
 import ./survival
 
@@ -36,9 +36,10 @@ fn fix(editor: Editor, edit tx: Tx, id: Int, patch: http.Patch<Wording>) -> Outc
 
   made = edit_log.record_before(editor, edit tx, :fix, [id])
   phrases.reword(editor, edit tx, id, wording)
-  ended =
-    before.filter(card => not after.any(((_, inherited)) => inherited.from_card_ids.has(card.id)))
-  ended_ids = ended.map(card => card.id)
+
+  // A phrase has one current card of each kind, so these have to go before any is added.
+  ended_ids =
+    survival.ended_ids(before, after.flat_map(((_, inherited)) => inherited.from_card_ids))
   phrases.retire_cards(editor, edit tx, ended_ids, made.id)
   progress.drop_schedules(editor, edit tx, ended_ids)
 
@@ -70,47 +71,50 @@ data Merge is Json { phrase_ids: PhraseIds, into: Wording }
 
 fn merge(editor: Editor, edit tx: Tx, wanted: Merge) -> Outcome {
   error.check(Set.of(wanted.phrase_ids).size == wanted.phrase_ids.size, "a phrase is listed twice")
-  replace_phrases(editor, edit tx, :merge, wanted.phrase_ids, [
-    NewPhrase { wording: Flat(wanted.into) },
-  ])
+  duplicates = wanted.phrase_ids.map(id => phrases.find_current(editor.instructor, edit tx, id))
+  replace_phrases(editor, edit tx, :merge, duplicates, [NewPhrase { wording: Flat(wanted.into) }])
 }
 
 type Parts = List<NewPhrase> where 2 <= it.size <= max_phrases, "must have 2 to 10 phrases"
 data Split is Json { into: Parts }
 
+// Callers can see which refusal comes first, so these checks have to stay in this order.
 fn split(editor: Editor, edit tx: Tx, id: Int, wanted: Split) -> Outcome {
-  // A trainee who's shown a card has to be able to tell which part it asks about.
   wordings = wanted.into.map(part => part.wording.value)
-  for at, part in wordings {
-    if wordings[..at].any(earlier => are_written_alike(earlier, part)) {
+  check_written_apart(wordings)
+  whole = phrases.find_current(editor.instructor, edit tx, id)
+  check_cards(wordings)
+  deck_ids = wanted.into.flat_map(part => part.deck_ids else [])
+  decks.check_all_exist(editor.instructor, edit tx, deck_ids)
+  replace_phrases(editor, edit tx, :split, [whole], wanted.into)
+}
+
+// A trainee who's shown a card has to be able to tell which part it asks about.
+fn check_written_apart(parts: [Wording]) {
+  for at, part in parts {
+    if parts[..at].any(earlier => are_written_alike(earlier, part)) {
       fail error.bad_request("the parts have to differ in text or context", code: "parts_alike")
     }
   }
+}
 
-  _ = phrases.find_current(editor.instructor, edit tx, id)  // A 404 or a 409 comes before this 400.
-  if blanks.any_look_alike(wordings.filter_map(part => missing_word_cue(part))) {
+fn are_written_alike(a: Wording, b: Wording) -> Bool {
+  answers.are_same(a.text, b.text) and answers.are_same(a.context else "", b.context else "")
+}
+
+// Refuses a part that can't make its cards, and then two whose missing-word cards look alike.
+fn check_cards(parts: [Wording]) {
+  if blanks.any_look_alike(parts.filter_map(part => missing_word_cue(part))) {
     fail error.bad_request(
       "two parts' missing-word cards would look alike, and a context would tell them apart if it differed in more than the missing word",
       code: "parts_alike",
     )
   }
-
-  // This 404 comes after the other checks, and before anything is written.
-  decks.check_all_exist(
-    editor.instructor,
-    edit tx,
-    wanted.into.flat_map(part => part.deck_ids else []),
-  )
-  replace_phrases(editor, edit tx, :split, [id], wanted.into)
 }
 
 fn missing_word_cue(part: Wording) -> Cue? {
   card = try phrases.cards_for(part).first_where(card => card.kind == :missing_word)
   Cue { prompt: card.prompt, context: card.shown_context(part.context) else "" }
-}
-
-fn are_written_alike(a: Wording, b: Wording) -> Bool {
-  answers.are_same(a.text, b.text) and answers.are_same(a.context else "", b.context else "")
 }
 
 // Retires the old phrases. Each new one goes in the decks that it names, or else in every deck that
@@ -119,10 +123,10 @@ fn replace_phrases(
   editor: Editor,
   edit tx: Tx,
   kind: EditKind,
-  old_ids: [Int],
+  old_phrases: [Phrase],
   new_phrases: [NewPhrase],
 ) -> Outcome {
-  for id in old_ids { _ = phrases.find_current(editor.instructor, edit tx, id) }
+  old_ids = old_phrases.map(phrase => phrase.id.value)
   before = phrases.old_cards(editor, edit tx, old_ids)
   old_card_ids = before.map(card => card.id)
 

@@ -363,6 +363,17 @@ test "cards that look alike don't hide another reason to refuse a split" {
   })
 }
 
+test "parts that are written alike are refused before their phrase is looked for" {
+  with_server(() => {
+    school = new_school()
+    whole = school.teach(stop_or_circle)
+    _ = school.split(whole.id, [taxiing, flying_with_marks])
+    for id in [99, whole.id] {
+      expect school.split(id, [taxiing, taxiing]).text_at("code") == "parts_alike"
+    }
+  })
+}
+
 test "small edits don't carry a history to another answer" {
   (second, last) = (each(Rewording.all), each(Rewording.all))
   with_server(() => {

@@ -35,9 +35,7 @@ pub fn finish(
     made,
     phrases: phrase_ids.map(id => phrases.show(instructor, edit tx, id)),
     histories,
-    ended_card_ids: before
-      .map(card => card.id)
-      .filter(id => not histories.any(descent => descent.from_card_ids.has(id))),
+    ended_card_ids: survival.ended_ids(before, histories.flat_map(each => each.from_card_ids)),
     lessons_to_revisit: revisits.lessons_missing(
       instructor,
       edit tx,

@@ -59,6 +59,11 @@ fn carries_on(new: Card, card: OldCard) -> Bool {
     and card.earlier_answers.all(answer => are_same(answer, new.answer))
 }
 
+// Returns the cards whose histories end at an edit, given those that its new cards carry on.
+pub fn ended_ids(before: [OldCard], carried_ids: [Int]) -> List<Int> {
+  before.map(card => card.id).filter(id => not carried_ids.has(id))
+}
+
 // Returns the answers that a card has to remember, if it expects `current` and has these cards'
 // reviews.
 pub fn answers_besides(carried: [OldCard], current: Str) -> List<Text> {

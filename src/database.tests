@@ -27,13 +27,14 @@ test "the database refuses writes that would corrupt a history, whoever sends th
   })
 }
 
-// Sends the statement as another program might, and returns why it was refused.
-fn refusal(statement: sql.Statement) -> Text {
+// Sends the statement as another program might, and returns the whole name of the rule that it
+// broke, or none if it's accepted.
+fn broken_rule(statement: sql.Statement) -> Text? {
   with db.Pool = db.new_pool(), db.Db = test_db.of_scene() {
-    _ = db.execute(statement) catch e { return "{e}" }
+    _ = db.execute(statement) catch e { return "{e}".trim_prefix("it broke the rule ") }
   }
 
-  "it was accepted"
+  none
 }
 
 // Its two cards have the same answer.
@@ -45,20 +46,20 @@ test "the database refuses a card whose sources aren't just those of its predece
     school = new_school()
     out = `{"text":"Out","meaning":"Out"}`
     _ = school.merge([out_twice, over, out].map(wording => school.teach(wording).id), out)
-    expect refusal("insert into card_source values (5, 2)").contains("source_is_inherited")
-    expect refusal("insert into card_source values (5, 3)").contains("source_is_inherited")
-    expect refusal("delete from card_source where source_id = 4").contains("source_is_kept")
-    expect refusal("update card_source set source_id = 3 where card_id = 1")
-      .contains("source_is_final")
+    expect broken_rule("insert into card_source values (5, 2)") == "source_is_inherited_or_restored"
+    expect broken_rule("insert into card_source values (5, 3)") == "source_is_inherited_or_restored"
+    expect broken_rule("delete from card_source where source_id = 4") == "source_is_kept"
+    expect broken_rule("update card_source set source_id = 3 where card_id = 1")
+      == "source_is_final"
 
-    expect another_heir([1, 4], has_itself: false).contains("card_is_its_own_source")
-    expect another_heir([1], has_itself: true).contains("card_has_every_source")
-    expect another_heir([1, 4], has_itself: true) == "it was accepted"
+    expect another_heir([1, 4], has_itself: false) == "card_is_its_own_source"
+    expect another_heir([1], has_itself: true) == "card_has_every_source_it_is_due"
+    expect another_heir([1, 4], has_itself: true) is none
   })
 }
 
-fn another_heir(source_ids: [Int], has_itself: Bool) -> Text {
-  refusal("""
+fn another_heir(source_ids: [Int], has_itself: Bool) -> Text? {
+  broken_rule("""
     with heir as (
       insert into card (phrase_id, kind, prompt, answer, made_by)
       values (1, 'meaning', 'Out', 'Out', 1) returning id)
@@ -76,28 +77,28 @@ test "the database refuses a restored card that isn't its original, with just it
     expect school.undo(1).status() == 200
     _ = school.merge([1, 2], over)
     for source_id in [2, 5] {
-      expect refusal("insert into card_source values (4, {source_id})")
-        .contains("source_is_inherited")
+      expect broken_rule("insert into card_source values (4, {source_id})")
+        == "source_is_inherited_or_restored"
     }
 
     _ = school.undo(3)
-    expect refusal("insert into card_source values (4, 6)").contains("source_is_inherited")
+    expect broken_rule("insert into card_source values (4, 6)") == "source_is_inherited_or_restored"
     _ = school.ida.patch("/phrases/1", `{"meaning":"Out"}`)
 
     // These carried card 1 on, and are retired by now.
     (sources, remembered) = ([1, 3, 4, 6, 7], ["GO ON"])
-    expect restore_again(sources[1..], "Go on", remembered).contains("card_has_every_source")
-    expect restore_again(sources[..4], "Go on", remembered).contains("card_has_every_source")
-    expect restore_again(sources + [2], "Go on", remembered).contains("source_is_inherited")
-    expect restore_again(sources, "GO ON", ["Go on"]).contains("restored_card_is_as_it_was")
-    expect restore_again(sources, "Go on", []).contains("restored_card_is_as_it_was")
-    expect restore_again(sources, "Go on", remembered) == "it was accepted"
+    expect restore_again(sources[1..], "Go on", remembered) == "card_has_every_source_it_is_due"
+    expect restore_again(sources[..4], "Go on", remembered) == "card_has_every_source_it_is_due"
+    expect restore_again(sources + [2], "Go on", remembered) == "source_is_inherited_or_restored"
+    expect restore_again(sources, "GO ON", ["Go on"]) == "restored_card_is_as_it_was"
+    expect restore_again(sources, "Go on", []) == "restored_card_is_as_it_was"
+    expect restore_again(sources, "Go on", remembered) is none
   })
 }
 
 // The card is retired from the start, since its phrase already has one of its kind.
-fn restore_again(source_ids: [Int], answer: Str, earlier_answers: [Str]) -> Text {
-  refusal("""
+fn restore_again(source_ids: [Int], answer: Str, earlier_answers: [Str]) -> Text? {
+  broken_rule("""
     with restored as (
       insert into card (phrase_id, kind, prompt, answer, earlier_answers, made_by, retired_by, restores)
       values (1, 'meaning', 'Over', {answer}, {earlier_answers}::text[], 2, 5, 1) returning id)
@@ -108,7 +109,7 @@ fn restore_again(source_ids: [Int], answer: Str, earlier_answers: [Str]) -> Text
 
 test "the database refuses an edit that records nothing, as an earlier release would make" {
   with_server(() => {
-    expect refusal("insert into edit values (1, 'fix', 1, now())").contains("edit_is_recorded")
+    expect broken_rule("insert into edit values (1, 'fix', 1, now())") == "edit_is_recorded"
   })
 }
 
@@ -116,9 +117,9 @@ test "the database refuses to have a card forget what it was" {
   with_server(() => {
     school = new_school()
     _ = school.ida.patch("/phrases/{school.teach(out_twice).id}", `{"reply":null}`)
-    expect refusal("update card set answer = 'Over' where id = 1").contains("card_keeps_its_past")
-    expect refusal("update card set kind = 'reply' where id = 1").contains("card_keeps_its_past")
-    expect refusal("update card set retired_by = null").contains("card_keeps_its_past")
+    expect broken_rule("update card set answer = 'Over' where id = 1") == "card_keeps_its_past"
+    expect broken_rule("update card set kind = 'reply' where id = 1") == "card_keeps_its_past"
+    expect broken_rule("update card set retired_by = null") == "card_keeps_its_past"
   })
 }
 

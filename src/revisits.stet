@@ -8,6 +8,7 @@ import server/db { Page, Tx }
 import server/http
 import server/verbs { Verbs }
 import ./access { Editor, Instructor }
+import ./cards { Kind }
 import ./classes { Lesson }
 import ./edit_log { Edit }
 import ./inputs { Paging }
@@ -39,7 +40,9 @@ data LessonCard is Row { lesson_id: Int, card_id: Int }
 // whole table for each card. It doesn't merge a subquery that ends in `offset 0` into a join, so
 // each of those below is one lookup in an index.
 
-// Until the transaction ends, that's so even if a table was tiny when Postgres last looked at it.
+// Makes the rest of the transaction use indexes. If a table was tiny when Postgres last looked at
+// it, even one lookup may be planned as a scan, and a connection may keep that plan. So this turns
+// off scans and kept plans. It also turns off compiling queries, which takes longer than these do.
 fn keep_to_indexes(edit tx: Tx) {
   _ = tx.one<Text>("""
     select set_config('enable_seqscan', 'off', true) || set_config('jit', 'off', true)
@@ -47,51 +50,72 @@ fn keep_to_indexes(edit tx: Tx) {
     """)
 }
 
-// The cards that were taught in each lesson, or that have the reviews of one that was. This is for
-// asking about one lesson and one card.
-fn covered(instructor: Instructor) -> Rows<LessonCard> {
+// A lesson and a card, with the columns of each that the queries below need.
+data Uncovered is Row {
+  lesson_id: Int,
+  class_id: Int,
+  deck_id: Int,
+  last_edit_id: Int,
+  card_id: Int,
+  phrase_id: Int,
+  kind: Kind,
+  made_by: Int?,
+  retired_by: Int?,
+  restores: Int?,
+}
+
+// Pairs each taught lesson with each card that it doesn't cover, whichever deck that's in. A lesson
+// covers a card that it taught, or that has the reviews of one that it taught. There are very many
+// such pairs, so a query has to pick out both its lessons and its cards.
+fn uncovered(instructor: Instructor) -> Rows<Uncovered> {
   """
-    select lesson.id as lesson_id, card_source.card_id
-    from {access.lessons(instructor)}, {access.card_sources(instructor)}
-    where exists (
-      select 1 from {access.taught_cards(instructor)}
-      where taught_card.lesson_id = lesson.id and taught_card.card_id = card_source.source_id
+    select lesson.id as lesson_id, lesson.class_id, lesson.deck_id, lesson.last_edit_id,
+      card.id as card_id, card.phrase_id, card.kind, card.made_by, card.retired_by, card.restores
+    from {access.lessons(instructor)}, {access.cards(instructor)}
+    where lesson.taught_at is not null and not exists (
+      select 1 from {access.card_sources(instructor)}
+      where card_source.card_id = card.id and exists (
+        select 1 from {access.taught_cards(instructor)}
+        where taught_card.lesson_id = lesson.id and taught_card.card_id = card_source.source_id
+        offset 0)
       offset 0)
     """
 }
 
-// The current cards of taught lessons that those didn't cover. This starts from the lesson.
+// The current cards in each lesson's deck that it doesn't cover. This starts from the lesson, and
+// doesn't read the deck of one that's only planned.
 fn untaught(instructor: Instructor) -> Rows<LessonCard> {
   """
-    select lesson.id as lesson_id, card.id as card_id from {access.lessons(instructor)},
+    select lesson.id as lesson_id, card.card_id from {access.lessons(instructor)},
       lateral (
         select deck_phrase.phrase_id from {access.deck_phrases(instructor)}
         where deck_phrase.deck_id = lesson.deck_id offset 0) deck_phrase,
       lateral (
-        select card.id from {access.cards(instructor)}
-        where card.phrase_id = deck_phrase.phrase_id and card.retired_by is null offset 0) card
-    where lesson.taught_at is not null and not exists (
-      select 1 from {covered(instructor)} covered
-      where covered.card_id = card.id and covered.lesson_id = lesson.id offset 0)
+        select uncovered.card_id from {uncovered(instructor)} uncovered
+        where uncovered.lesson_id = lesson.id and uncovered.phrase_id = deck_phrase.phrase_id
+          and uncovered.retired_by is null offset 0) card
+    where lesson.taught_at is not null
     """
 }
 
 pub data LessonInClass is Json, Row { class_id: Int, lesson_id: Int }
 
 // Returns the lessons, of any class, that have to be revisited for one of these current cards.
+//
+// This goes without `keep_to_indexes`, whose settings would last for the rest of its caller's edit,
+// and apply to the database's checks as that commits. It starts from an edit's cards, which are 30
+// at most, and not from a deck's thousands.
 pub fn lessons_missing(
   instructor: Instructor,
   edit tx: Tx,
   card_ids: [Int],
 ) -> List<LessonInClass> {
   tx.all<LessonInClass>("""
-    select distinct lesson.class_id, lesson.id as lesson_id from {access.cards(instructor)}
-    join {access.deck_phrases(instructor)} on deck_phrase.phrase_id = card.phrase_id
-    join {access.lessons(instructor)} on lesson.deck_id = deck_phrase.deck_id
-    where card.id = any({card_ids}) and lesson.taught_at is not null and not exists (
-      select 1 from {covered(instructor)} covered
-      where covered.card_id = card.id and covered.lesson_id = lesson.id offset 0)
-    order by lesson.class_id, lesson.id
+    select distinct uncovered.class_id, uncovered.lesson_id from {uncovered(instructor)} uncovered
+    join {access.deck_phrases(instructor)}
+      on deck_phrase.phrase_id = uncovered.phrase_id and deck_phrase.deck_id = uncovered.deck_id
+    where uncovered.card_id = any({card_ids})
+    order by uncovered.class_id, uncovered.lesson_id
     """)
 }
 
@@ -123,13 +147,11 @@ fn explain(instructor: Instructor, edit tx: Tx, lesson: Lesson) -> Revisit {
       union
       select card.kind, card.made_by, card.restores from lacked
       join lateral (
-        select card.id, card.kind, card.made_by, card.restores from {access.cards(instructor)}
-        where card.retired_by = lacked.made_by or card.id = lacked.restores offset 0
-      ) card on card.kind = lacked.kind
-      join {access.lessons(instructor)} on lesson.id = {lesson.id}
-      where card.made_by > lesson.last_edit_id and not exists (
-        select 1 from {covered(instructor)} covered
-        where covered.card_id = card.id and covered.lesson_id = lesson.id offset 0))
+        select uncovered.* from {uncovered(instructor)} uncovered
+        where uncovered.lesson_id = {lesson.id} and uncovered.made_by > uncovered.last_edit_id
+          and (uncovered.retired_by = lacked.made_by or uncovered.card_id = lacked.restores)
+          and uncovered.kind = lacked.kind offset 0
+      ) card on true)
     select * from {access.edits(instructor)}
     where id > (select last_edit_id from {access.lessons(instructor)} where lesson.id = {lesson.id})
       and id = any(array(select lacked.made_by from lacked))

@@ -1,22 +1,17 @@
-// Runs generated courses on the server and on a plain model of SPEC.md, which calls none of the
+// Runs a course on the server and on a plain model of SPEC.md, which calls none of the
 // server's code. In the model, each card holds its own copy of its history.
 import json
-import keys
-import random
 import time
 import server/scenarios { Reply, TestClient, day, move_clock }
-import ./scene { School, add_person, answer, card_in, new_deck, new_school, with_server }
-
-with scenarios
-with Keys, KeyChecks = scene.server_keys()
+import ./scene { School, add_person, answer, card_in, new_deck, new_school }
 
 // With only two answers, edits often leave one unchanged.
-type Word = stop | go
-type Pick = Int where 0 <= it <= 5
-type OneOfTwo = Int where 0 <= it <= 1
-type OneOfFour = Int where 0 <= it <= 3
+pub type Word = stop | go
+pub type Pick = Int where 0 <= it <= 5
+pub type OneOfTwo = Int where 0 <= it <= 1
+pub type OneOfFour = Int where 0 <= it <= 3
 
-data Answers {
+pub data Answers {
   meaning: Word,
   missing_word: Word?,
   reply: Word?,
@@ -25,17 +20,17 @@ data Answers {
   is_terse: Bool,
 }
 
-type Several = Int where 2 <= it <= 4
+pub type Several = Int where 2 <= it <= 4
 
 // The decks that a part of a split names, if it names any.
-table Named | decks: List<Int> {
-  no_deck   | []
-  first     | [0]
-  second    | [1]
-  both      | [1, 0]
+pub table Named | decks: List<Int> {
+  no_deck       | []
+  first         | [0]
+  second        | [1]
+  both          | [1, 0]
 }
 
-type Action =
+pub type Action =
   | fix(Pick, Answers)
   | merge(Pick, Several, Answers)
   | split(Pick, Several, [Answers; 4], [Named?; 4])
@@ -47,8 +42,6 @@ type Action =
   | teach(lesson: OneOfFour)
   | include_or_remove(deck: OneOfTwo, phrase: Pick)
   | enroll_or_withdraw(class: OneOfTwo, trainee: OneOfTwo)
-
-type Actions = List<Action> where it.size <= 14
 
 data ModelReview { id: Int, trainee: Int, at: Moment, is_correct: Bool }
 
@@ -79,7 +72,7 @@ data ModelEdit {
 data ModelLesson { id: Int, class: Int, deck: Int, is_taught: Bool = false }
 
 // The model knows trainees, classes, decks and lessons by their positions in these lists.
-type Course {
+pub type Course {
   school: School,
   trainees: List<scene.Person>,
   class_ids: List<Int>,
@@ -194,7 +187,7 @@ fn successor(before: [ModelPhrase], answers: Answers, shown: Str) -> ModelPhrase
 }
 
 // Each of two classes has a trainee, and a lesson for each of two decks. The last is only planned.
-fn new_course() -> Course {
+pub fn new_course() -> Course {
   school = new_school()
   ida = school.ida
   var course = Course {
@@ -433,7 +426,7 @@ fn Course.send_answer(edit self, trainee: Int, asked: ModelCard, typed: Word) {
     == affected.sorted_by(card => card.id).map(card => (card.id, card.schedule(trainee)))
 }
 
-fn Course.act(edit self, action: Action) {
+pub fn Course.act(edit self, action: Action) {
   match action {
     :fix(pick, answers) => {
       before = @take_phrase(pick)
@@ -600,111 +593,15 @@ fn Course.compare_revisits(self, class: Int) {
   expect listed == expected
 }
 
-fn Course.compare(self) {
+pub fn Course.edit_count(self) -> Int { @edits.size }
+
+pub fn Course.compare(self) {
   for trainee in 0..@trainees.size { @compare_cards(trainee) }
   for class in 0..@class_ids.size { @compare_revisits(class) }
 }
 
-test "the server agrees with a plain model" (actions: Actions) {
-  set_time_limit(5m)
-  with_server(() => {
-    var course = new_course()
-    for action in actions { course.act(action) }
-    course.compare()
-  })
-}
-
-// ## Long courses
-// The courses above are few and short. In these, most answers are right and most edits keep most
-// cards, so that a history passes through many edits.
-
-fn draw_word(edit rng: random.Rng) -> Word {
-  if rng.chance(0.85) { :stop } else { :go }
-}
-
-fn draw_answers(edit rng: random.Rng) -> Answers {
-  Answers {
-    meaning: draw_word(edit rng),
-    missing_word: if rng.chance(0.8) { draw_word(edit rng) } else { none },
-    reply: if rng.chance(0.5) { draw_word(edit rng) } else { none },
-    context: if rng.chance(0.5) { draw_word(edit rng) } else { none },
-    is_shouted: rng.chance(0.5),
-    is_terse: rng.chance(0.4),
-  }
-}
-
-// Half of the splits name no decks, and in the others most parts do.
-fn draw_named(edit rng: random.Rng) -> [Named?; 4] {
-  var named: [Named?; 4] = [none; 4]
-  if rng.chance(0.5) { return named }
-  for edit choice in named {
-    if rng.chance(0.8) { choice = rng.choice(Named.all) }
-  }
-
-  named
-}
-
-fn draw_action(edit rng: random.Rng) -> Action {
-  (pick, one_of_two, several) = (rng.below(6), rng.below(2), rng.between(2, 4))
-  match rng.below(16) {
-    0..=1 => :fix(pick, draw_answers(edit rng))
-    2..=3 => :merge(pick, several, draw_answers(edit rng))
-    4..=5 => :split(
-      pick,
-      several,
-      [
-        draw_answers(edit rng),
-        draw_answers(edit rng),
-        draw_answers(edit rng),
-        draw_answers(edit rng),
-      ],
-      draw_named(edit rng),
-    )
-    6..=8 => :study(one_of_two, pick, draw_word(edit rng))
-    9..=10 => :answer_replaced(one_of_two, u8(rng.below(20)), draw_word(edit rng))
-    11..=12 => :wait_a_day
-    13 => :teach(rng.below(4))
-    14 => :include_or_remove(one_of_two, pick)
-    else => :enroll_or_withdraw(rng.below(2), one_of_two)
-  }
-}
-
-test "the server agrees with the model throughout a long course" {
-  set_time_limit(5m)
-  seed = each(0..12)
-  with_server(() => {
-    var course = new_course(), rng = random.new(u64(seed))
-    for _ in 0..4 {
-      for _ in 0..15 { course.act(draw_action(edit rng)) }
-      course.compare()
-    }
-  })
-}
-
-// Undos come in runs, so that an edit is often undone after others that followed it.
-fn Course.act_and_undo(edit self, edit rng: random.Rng) {
-  for _ in 0..6 { @act(draw_action(edit rng)) }
-  @act(:undo(u8(rng.below(8))))
-  while rng.chance(0.6) { @act(:undo_latest) }
-}
-
-test "the server agrees with the model throughout a long course with undos" {
-  set_time_limit(5m)
-  seed = each(0..12)
-  with_server(() => {
-    var course = new_course(), rng = random.new(u64(seed))
-    for _ in 0..4 {
-      for _ in 0..3 { course.act_and_undo(edit rng) }
-      course.compare()
-    }
-
-    for _ in 0..course.edits.size { course.act(:undo_latest) }
-    course.compare()
-  })
-}
-
 // What everyone is shown, apart from cards' ids. None of this comes from the model.
-fn Course.observe(self) -> List<Text> {
+pub fn Course.observe(self) -> List<Text> {
   ida = @school.ida
   var seen = list_all(ida, "/phrases", item => without_ids(item))
   for trainee in @trainees {
@@ -727,23 +624,4 @@ fn without_ids(item: json.Node) -> Text {
   if item.at("kind").opt_text() is not none { return item.json().cut(',').1 else "" }
   item.json().cut_text(`"cards"`).0
     + item.at("cards").items().map(card => without_ids(card)).join(" ")
-}
-
-test "an edit that's undone at once leaves everything as it was, at any point in a course" {
-  set_time_limit(5m)
-  seed = each(100..104)
-  with_server(() => {
-    var course = new_course(), rng = random.new(u64(seed))
-    for _ in 0..5 {
-      course.act_and_undo(edit rng)
-      (seen, edit_count) = (course.observe(), course.edits.size)
-      while course.edits.size == edit_count {
-        action = draw_action(edit rng)
-        if action is :fix(..) | :merge(..) | :split(..) { course.act(action) }
-      }
-
-      course.act(:undo_latest)
-      expect course.observe() == seen
-    }
-  })
 }

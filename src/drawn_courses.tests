@@ -2,7 +2,8 @@
 import keys
 import random
 import server/scenarios
-import ./model { Action, Answers, Course, Named, Word, new_course }
+import ./course { Action, Course, new_course }
+import ./model { Answers, Named, Word }
 import ./scene { with_server }
 
 with scenarios

@@ -120,7 +120,7 @@ longer number, such as 1027, 27.5 or 27,000.
 **Some different answers count as the same.** A trainee who types either is marked right, and an edit from
 one to the other keeps the history. An answer that hangs on a mark is best put in words, such as "light rain".
 - Most marks are only punctuation, even where they carry meaning. "-RA" is the same answer as "RA", "M.82"
-  as "M82", and 5' as 5". A mark between two digits does count, so 118.5 isn't 1185.
+  as "M82", and 5' as 5". A decimal point does count, so 118.5 isn't 1185.
 - A minus sign straight after a letter doesn't count, even a typeset one, so "ISA−10" is the same as "ISA 10".
 - "-10--5" is the same as "-10 5", and a full-width "5％" is the same as "5".
 - A list that could be one number, such as "180,270,360", is read as one unless it has spaces. So is the
